@@ -1,0 +1,81 @@
+// The smooth closed curve through eight handles. It's a short Fourier series, so it has no joints,
+// and handles that are evenly spread round a circle or an ellipse give exactly that shape.
+import math { tau }
+import ./vector { Vector }
+
+pub const handle_count = 8
+const wave_count = handle_count / 2
+
+pub type Handles = [Vector; handle_count]
+
+// One term of the series. The first wave alone draws an ellipse, and the others bend it.
+data Wave { cosine: Vector = Vector {}, sine: Vector = Vector {} }
+
+pub type Curve { center: Vector, waves: [Wave; wave_count] }
+
+// A point of a curve, with its first two derivatives.
+pub data Spot { point: Vector, velocity: Vector, acceleration: Vector }
+
+// This is positive where the curve turns left, and negative in a dent.
+pub fn Spot.turning(self) -> F64 { @velocity.cross(@acceleration) }
+
+pub fn Spot.curvature(self) -> F64 {
+  speed = @velocity.length()
+  @turning() / (speed * speed * speed)
+}
+
+// A curve is traced once as its phase goes from 0 to tau, and meets the handles at even steps.
+pub fn phase_of_handle(index: Int) -> F64 { tau * F64(index) / F64(handle_count) }
+
+pub fn Curve.through(handles: Handles) -> Curve {
+  var center = Vector {}, waves = [Wave {}; wave_count]
+  for index, handle in handles {
+    share = handle / F64(handle_count)
+    center += share
+    for order in 1..wave_count {
+      angle = F64(order) * phase_of_handle(index)
+      waves[order - 1].cosine += share * (2.0 * angle.cos())
+      waves[order - 1].sine += share * (2.0 * angle.sin())
+    }
+
+    // The last wave's sine is zero at every handle, and its cosine just changes sign.
+    waves[wave_count - 1].cosine += if index % 2 == 0 { share } else { -share }
+  }
+
+  Curve { center, waves }
+}
+
+pub fn Curve.at(self, phase: F64) -> Spot {
+  (first_cos, first_sin) = (phase.cos(), phase.sin())
+  var cos = first_cos, sin = first_sin, order = 1.0
+  var point = @center, velocity = Vector {}, acceleration = Vector {}
+  for wave in @waves {
+    term = wave.cosine * cos + wave.sine * sin
+    point += term
+    velocity += (wave.sine * cos - wave.cosine * sin) * order
+    acceleration -= term * (order * order)
+    (cos, sin) = (cos * first_cos - sin * first_sin, sin * first_cos + cos * first_sin)
+    order += 1.0
+  }
+
+  Spot { point, velocity, acceleration }
+}
+
+// Spots at even steps of the phase, beginning at 0.
+pub fn Curve.sample(self, count: Size) -> List<Spot> {
+  List.filled_by(count, step => @at(tau * F64(step) / F64(count)))
+}
+
+// The ellipse that's left when the curve's bends are taken out.
+pub fn Curve.ellipse(self) -> Curve {
+  var waves = [Wave {}; wave_count]
+  waves[0] = @waves[0]
+  Curve { center: @center, waves }
+}
+
+// Handles for the curve whose point at each phase is given by `point_at`.
+pub fn handles_along(point_at: fn(F64) -> Vector) -> Handles {
+  var handles = [Vector {}; handle_count]
+  for index in 0..handle_count { handles[index] = point_at(phase_of_handle(index)) }
+  handles
+}

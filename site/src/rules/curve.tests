@@ -1,0 +1,37 @@
+fn on_ellipse(phase: F64) -> Vector { Vector { x: 0.2 + 1.5 * phase.cos(), y: phase.sin() } }
+
+fn handles_from(coordinates: [(i8, i8); handle_count]) -> Handles {
+  var handles = [Vector {}; handle_count]
+  for index, (x, y) in coordinates { handles[index] = Vector { x: F64(x), y: F64(y) } / 100.0 }
+  handles
+}
+
+test "the curve goes through every handle" (coordinates: [(i8, i8); handle_count]) {
+  handles = handles_from(coordinates)
+  curve = Curve.through(handles)
+  for index, handle in handles {
+    expect curve.at(phase_of_handle(index)).point.distance_to(handle) < 1e-13
+  }
+}
+
+test "the derivatives agree with small steps along the curve" (
+  coordinates: [(i8, i8); handle_count],
+  tenths: i8,
+) {
+  curve = Curve.through(handles_from(coordinates))
+  phase = F64(tenths) / 10.0
+  (before, spot, after) = (curve.at(phase - 1e-5), curve.at(phase), curve.at(phase + 1e-5))
+  expect spot.velocity.distance_to((after.point - before.point) / 2e-5) < 1e-6
+  expect spot.acceleration.distance_to((after.velocity - before.velocity) / 2e-5) < 1e-6
+}
+
+test "handles on an ellipse give that ellipse, between the handles too" {
+  curve = Curve.through(handles_along(on_ellipse))
+  expect curve.at(0.3).point.distance_to(on_ellipse(0.3)) < 1e-14
+  expect curve.at(0.0).curvature().is_near(1.5, 1e-13)
+}
+
+test "a bent ellipse remembers its ellipse" {
+  bent = handles_along(phase => on_ellipse(phase) + Vector { y: 0.1 * (3.0 * phase).sin() })
+  expect Curve.through(bent).ellipse().at(0.3).point.distance_to(on_ellipse(0.3)) < 1e-14
+}

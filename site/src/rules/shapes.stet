@@ -1,0 +1,36 @@
+// The tables that are ready to choose, roughly from order to chaos.
+import ./curve { handles_along }
+import ./vector { Vector }
+import ./wall { Wall }
+
+pub table Shape | label: Str {
+  circle        | "Circle"
+  ellipse       | "Ellipse"
+  egg           | "Egg"
+  pebble        | "Pebble"
+  plectrum      | "Plectrum"
+  cushion       | "Cushion"
+  stadium       | "Stadium"
+}
+
+pub fn Shape.wall(self) -> Wall {
+  Wall.through(handles_along(phase => @point_at(phase))) else panic("every shape is playable")
+}
+
+fn Shape.point_at(self, phase: F64) -> Vector {
+  match self {
+    :circle => wheel(1.0, phase)
+    :ellipse => wheel(1.25, phase) + wheel(0.25, -phase)
+    :egg => wheel(1.2, phase) + wheel(0.18, -phase) + wheel(0.055, -2.0 * phase)
+    :pebble => wheel(1.18, phase)
+      + wheel(0.16, -phase)
+      + wheel(0.06, 1.0 - 2.0 * phase)
+      + wheel(0.035, -3.0 * phase)
+    :plectrum => wheel(1.04, phase) + wheel(0.14, -2.0 * phase)
+    :cushion => wheel(1.12, phase) - wheel(0.08, -3.0 * phase)
+    :stadium => Vector { x: 1.6 * phase.cos(), y: 1.02 * phase.sin() + 0.1 * (3.0 * phase).sin() }
+  }
+}
+
+// The shapes are drawn as epicycles are, by wheels that ride on each other.
+fn wheel(radius: F64, angle: F64) -> Vector { Vector { x: radius }.turned(angle) }

@@ -1,0 +1,103 @@
+// A wall is a curve that's fit to play on: convex, free of corners, and inside the picture.
+import math { tau }
+import ./curve { Curve, Handles, Spot }
+import ./vector { Vector }
+
+// How far a wall may reach from the middle of the picture. The plain circle's radius is 1.
+pub const reach = Vector { x: 1.84, y: 1.19 }
+
+const sample_count = 256
+const tightest_radius = 0.04
+
+// `Spot.turning` is a Fourier series of degree 8 at most. By Bernstein's inequality, it can sag
+// between two of 256 samples by only half a percent of its greatest value. So if every sample has
+// a whole percent, then the wall is convex between the samples too.
+const least_share_of_turning = 0.01
+
+pub type Wall {
+  pub readonly handles: Handles,
+  pub readonly curve: Curve,
+  // The distance along the wall to each sample, and lastly back to the start.
+  distances: List<F64>,
+}
+  // No wall exists that hasn't passed the test.
+  claim is_playable(@curve)
+
+// Gives none if the curve through the handles isn't fit to play on.
+pub fn Wall.through(handles: Handles) -> Wall? {
+  claim (result is none) == not is_playable(Curve.through(handles))
+
+  curve = Curve.through(handles)
+  if not is_playable(curve) { return none }
+  Wall { handles, curve, distances: measure(curve) }
+}
+
+// The curve's ellipse has to be an oval too, so that any wall can be relaxed into its ellipse.
+pub fn is_playable(curve: Curve) -> Bool { is_oval(curve) and is_oval(curve.ellipse()) }
+
+fn is_oval(curve: Curve) -> Bool {
+  spots = curve.sample(sample_count)
+  spots.all(is_in_reach) and spots.all(is_blunt) and always_turns_left(spots) and laps(spots) == 1
+}
+
+fn is_in_reach(spot: Spot) -> Bool {
+  spot.point.x.abs() <= reach.x and spot.point.y.abs() <= reach.y
+}
+
+fn is_blunt(spot: Spot) -> Bool { spot.curvature() <= 1.0 / tightest_radius }
+
+fn always_turns_left(spots: [Spot]) -> Bool {
+  most = spots.map(spot => spot.turning()).max() else return false
+  most > 0.0 and spots.all(spot => spot.turning() >= most * least_share_of_turning)
+}
+
+// How often the curve goes from falling to rising. One with an inner loop does that twice, though
+// it turns left all the way.
+fn laps(spots: [Spot]) -> Int {
+  var count = 0
+  for index, spot in spots {
+    if spot.velocity.y < 0.0 and spots[(index + 1) % spots.size].velocity.y >= 0.0 { count += 1 }
+  }
+
+  count
+}
+
+// Adds up the curve's speed by Simpson's rule.
+fn measure(curve: Curve) -> List<F64> {
+  speeds = curve.sample(2 * sample_count).map(spot => spot.velocity.length())
+  var distances: List<F64> = [0.0]
+  for index in 0..sample_count {
+    weighted =
+      speeds[2 * index] + 4.0 * speeds[2 * index + 1] + speeds[(2 * index + 2) % speeds.size]
+    distances.push(distances[index] + weighted / 6.0 * tau / F64(sample_count))
+  }
+
+  distances
+}
+
+pub fn Wall.length(self) -> F64 { @distances[sample_count] }
+
+// A position is the share of the wall's length, from 0 to 1, that lies between the first handle
+// and a point. It's counted counterclockwise.
+pub fn Wall.position_at(self, phase: F64) -> F64 {
+  steps = phase.floor_mod(tau) / tau * F64(sample_count)
+  index = steps.floor().to_int_clamped(0, sample_count - 1)
+  (from, to) = (@distances[index], @distances[index + 1])
+  (from + (to - from) * (steps - F64(index))) / @length()
+}
+
+pub fn Wall.phase_at(self, position: F64) -> F64 {
+  distance = position.floor_mod(1.0) * @length()
+  index = min(@distances.partition_point(mark => mark <= distance), sample_count) - 1
+  (from, to) = (@distances[index], @distances[index + 1])
+  (F64(index) + (distance - from) / (to - from)) * tau / F64(sample_count)
+}
+
+pub fn Wall.spot_at(self, position: F64) -> Spot { @curve.at(@phase_at(position)) }
+
+// The position that's nearest to a point, to a thousandth of the wall.
+pub fn Wall.position_near(self, point: Vector) -> F64 {
+  positions = List.filled_by(1000, step => F64(step) / 1000.0)
+  positions.min_by(position => @spot_at(position).point.distance_to(point))
+    else panic("there are positions to choose from")
+}

@@ -1,0 +1,58 @@
+import math { pi }
+import ./curve { handles_along }
+import ./shapes { Shape }
+
+// This family is known to be convex just while `bulge` is under a quarter, and to have an inner
+// loop once that's over a half.
+fn limacon(bulge: F64) -> Handles {
+  handles_along(
+    phase => Vector { x: 0.5 }.turned(phase) + Vector { x: 0.5 * bulge }.turned(2.0 * phase)
+  )
+}
+
+fn ellipse(width: F64, height: F64) -> Handles {
+  handles_along(phase => Vector { x: width * phase.cos(), y: height * phase.sin() })
+}
+
+test "a dent is refused" {
+  expect Wall.through(limacon(0.23)) is not none
+  expect Wall.through(limacon(0.251)) is none
+}
+
+test "an inner loop is refused, though it turns left all the way" {
+  expect always_turns_left(Curve.through(limacon(1.0)).sample(sample_count))
+  expect Wall.through(limacon(1.0)) is none
+}
+
+test "a wall that's too large, too sharp, clockwise or no curve at all is refused" {
+  expect Wall.through(ellipse(1.8, 1.1)) is not none
+  expect Wall.through(ellipse(1.9, 1.1)) is none
+  expect Wall.through(ellipse(1.8, 1.2)) is none
+  expect Wall.through(ellipse(1.8, 0.2)) is none
+  expect Wall.through(ellipse(1.0, -1.0)) is none
+  expect Wall.through(ellipse(0.0, 0.0)) is none
+  expect Wall.through(ellipse(F64.nan(), 1.0)) is none
+}
+
+test "an ellipse has the length that the tables give" {
+  expect Shape.circle.wall().length().is_near(tau, 1e-12)
+  expect Shape.ellipse.wall().length().is_near(7.932719794645295, 1e-9)
+}
+
+test "positions go by distance along the wall, counterclockwise" {
+  wall = Shape.ellipse.wall()
+  expect wall.spot_at(0.25).point.distance_to(Vector { y: 1.0 }) < 1e-12
+  expect wall.position_at(-pi / 2.0).is_near(0.75, 1e-12)
+  for step in 0..100 {
+    position = F64(step) / 100.0
+    gap = wall.spot_at(position).point.distance_to(wall.spot_at(position + 0.01).point)
+    expect gap.is_near(wall.length() / 100.0, 2e-4)
+  }
+}
+
+test "a position and a phase convert back and forth" (shape: Shape, step: u8) {
+  (wall, position) = (shape.wall(), F64(step) / 256.0)
+  expect wall.position_at(wall.phase_at(position)).is_near(position, 1e-14)
+}
+
+expect Shape.circle.wall().position_near(Vector { x: -3.0, y: -3.0 }) == 0.625
