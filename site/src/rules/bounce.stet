@@ -1,0 +1,93 @@
+// How the ball gets from one bounce to the next.
+import math { tau }
+import ./curve { Spot }
+import ./vector { Direction, Vector, is_mirrored, reflect }
+import ./wall { Wall }
+
+// A shot is given in the chart's own terms: a position on the wall, and an angle to the wall.
+pub type Position = F64 where 0.0 <= it <= 1.0
+pub type Degrees = F64 where 1.0 <= it <= 179.0
+pub data Shot { position: Position, degrees: Degrees }
+
+// The nearest shot to these numbers. The position wraps round, and the angle stops short of
+// grazing the wall.
+pub fn Shot.near(position: F64, degrees: F64) -> Shot {
+  Shot { position: position.floor_mod(1.0), degrees: degrees.clamp(1.0, 179.0) }
+}
+
+// The ball as it leaves the wall. The tangent points counterclockwise, so the table is on its left.
+pub type Bounce {
+  pub readonly phase: F64,
+  pub readonly point: Vector,
+  pub readonly tangent: Direction,
+  pub readonly heading: Direction,
+  pub readonly curvature: F64,
+}
+
+// The angle from the tangent to the heading, in radians.
+pub fn Bounce.angle(self) -> F64 { @tangent.cross(@heading).atan2(@tangent.dot(@heading)) }
+
+pub fn Bounce.degrees(self) -> F64 { @angle().to_degrees() }
+
+pub fn Bounce.leaving(wall: Wall, phase: F64, angle: F64) -> Bounce {
+  spot = wall.curve.at(phase)
+  tangent = tangent_at(spot)
+  heading = tangent.turned(angle).direction() else panic("turning keeps a vector's length")
+  Bounce { phase, point: spot.point, tangent, heading, curvature: spot.curvature() }
+}
+
+pub fn Shot.start(self, wall: Wall) -> Bounce {
+  Bounce.leaving(wall, wall.phase_at(@position), @degrees.to_radians())
+}
+
+pub fn Bounce.next(self, wall: Wall) -> Bounce {
+  // The ball leaves the wall at the angle at which it arrived.
+  claim is_mirrored(@heading, result.heading, result.tangent)
+
+  // That happens at a point of the wall, and the angles are measured from the wall's tangent there.
+  claim identical(result.point, wall.curve.at(result.phase).point)
+  claim wall.curve.at(result.phase).velocity.direction() == some(result.tangent)
+
+  // The ball got there along its heading, and goes back into the table.
+  tested claim @heading.cross(result.point - @point).abs() < 1e-9
+  tested claim @heading.dot(result.point - @point) > 0.0
+  tested claim result.tangent.cross(result.heading) > 0.0
+
+  phase = @landing_phase(wall).floor_mod(tau)
+  spot = wall.curve.at(phase)
+  tangent = tangent_at(spot)
+  heading = reflect(@heading, tangent)
+  Bounce { phase, point: spot.point, tangent, heading, curvature: spot.curvature() }
+}
+
+// This bounce, and the `count` that follow it.
+pub fn Bounce.path(self, wall: Wall, count: Size) -> List<Bounce> {
+  var path: List<Bounce> = [self]
+  for index in 0..count { path.push(path[index].next(wall)) }
+  path
+}
+
+fn tangent_at(spot: Spot) -> Direction {
+  spot.velocity.direction() else panic("a wall has no corners")
+}
+
+// Follow a convex wall once round from the ball, and it's first on the right of the ball's line and
+// then on the left. So there's just one crossing. Newton's method finds it quickly, and halving
+// takes over whenever that would leave the stretch where the crossing is known to be.
+fn Bounce.landing_phase(self, wall: Wall) -> F64 {
+  var low = @phase, high = @phase + tau
+
+  // On a circle, this first guess is exact.
+  var phase = @phase + 2.0 * @angle()
+  for _ in 0..100 {
+    spot = wall.curve.at(phase)
+    offset = @heading.cross(spot.point - @point)
+    slope = @heading.cross(spot.velocity)
+    better = phase - offset / slope
+    if slope > 0.0 and (better - phase).abs() < 1e-9 { return better }
+    if offset < 0.0 { low = phase } else { high = phase }
+    phase = if low < better < high { better } else { (low + high) / 2.0 }
+  }
+
+  phase
+}
