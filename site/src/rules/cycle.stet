@@ -1,0 +1,139 @@
+// A closed path, and the tests that it has to pass to be listed.
+import math { tau }
+import ./bounce { Bounce, Shot }
+import ./stability { Stability, trace_of }
+import ./vector { Vector }
+import ./wall { Wall }
+
+pub type Period = Int where 2 <= it <= 12
+
+// How far a retraced ball may miss each bounce. The plain circle's radius is 1.
+pub const tolerance = 1e-6
+
+// Two bounces that are this close, which is far less than a pixel, are at the same place.
+const same_place = 1e-4
+
+pub type Cycle {
+  // This shot runs through the points in order.
+  pub readonly shot: Shot,
+  pub readonly points: List<Vector>,
+  pub readonly phases: List<F64>,
+  pub readonly trace: F64,
+  pub readonly worst_miss: F64,
+}
+
+// Gives the cycle that bounces at these phases, if a real ball that's sent along it does so too.
+pub fn Cycle.retraced(wall: Wall, proposed: [F64]) -> Cycle? {
+  claim if result is some(cycle) { cycle.closes_on(wall) and cycle.points.size == proposed.size }
+
+  (first, degrees) = try steepest_bounce(wall, proposed)
+  phases = List.filled_by(proposed.size, step => proposed[(first + step) % proposed.size])
+  points = phases.map(phase => wall.curve.at(phase).point)
+  shot = Shot.near(wall.position_at(phases[0]), degrees)
+  lap = shot.start(wall).path(wall, points.size)
+  worst_miss = try misses(lap, points).max()
+  cycle = Cycle { shot, points, phases, trace: trace_of(lap), worst_miss }
+  if cycle.closes_on(wall) { cycle } else { none }
+}
+
+// A ball that's given the cycle's shot meets each of its points, and then sets off as it first did.
+pub fn Cycle.closes_on(self, wall: Wall) -> Bool {
+  misses(@shot.start(wall).path(wall, @points.size), @points).all(miss => miss <= tolerance)
+}
+
+// How far each bounce of a lap is from its point, and lastly how far the heading has changed.
+fn misses(lap: [Bounce], points: [Vector]) -> List<F64> {
+  var distances =
+    List.filled_by(lap.size, step => lap[step].point.distance_to(points[step % points.size]))
+  distances.push(lap[0].heading.distance_to(lap[lap.size - 1].heading))
+  distances
+}
+
+// The index and the angle of the bounce that's nearest to square on, which makes the best shot.
+// It's none if two bounces in a row are at the same place.
+fn steepest_bounce(wall: Wall, phases: [F64]) -> (Int, F64)? {
+  var angles = List<(Int, F64)>()
+  for index, phase in phases {
+    spot = wall.curve.at(phase)
+    chord = wall.curve.at(phases[(index + 1) % phases.size]).point - spot.point
+    if not (chord.length() > same_place) { return none }
+    angles.push((index, spot.velocity.cross(chord).atan2(spot.velocity.dot(chord)).to_degrees()))
+  }
+
+  angles.min_by(((_, degrees)) => (degrees - 90.0).abs())
+}
+
+pub fn Cycle.stability(self) -> Stability { Stability.of_trace(@trace) }
+
+pub fn Cycle.length(self) -> F64 {
+  var length = 0.0
+  for index, point in @points {
+    length += point.distance_to(@points[(index + 1) % @points.size])
+  }
+
+  length
+}
+
+// How many times the path goes round the table, whichever way that's fewer.
+pub fn Cycle.turns(self) -> Int {
+  var swept = 0.0
+  for index, phase in @phases {
+    swept += (@phases[(index + 1) % @phases.size] - phase).floor_mod(tau)
+  }
+
+  turns = (swept / tau).round().to_int_clamped(0, @phases.size)
+  min(turns, @phases.size - turns)
+}
+
+// Whether two lists of points are one path, started from any bounce and run in either direction.
+pub fn is_same_path(one: [Vector], other: [Vector]) -> Bool {
+  claim result
+    == (one.size == other.size and any start in 0..one.size {
+      (every step in 0..one.size { is_same_place(one[step], other[(start + step) % one.size]) })
+        or (every step in 0..one.size {
+          is_same_place(one[step], other[(start + one.size - step) % one.size])
+        })
+    })
+
+  if one.size != other.size { return false }
+  for start in 0..one.size {
+    if matches_forward(one, other, start) or matches_backward(one, other, start) { return true }
+  }
+
+  false
+}
+
+// Whether the path is just a shorter one, run several times.
+pub fn is_repeat(points: [Vector]) -> Bool {
+  claim result == any start in 1..points.size {
+    every step in 0..points.size {
+      is_same_place(points[step], points[(start + step) % points.size])
+    }
+  }
+
+  for start in 1..points.size {
+    if matches_forward(points, points, start) { return true }
+  }
+
+  false
+}
+
+fn matches_forward(one: [Vector], other: [Vector], start: Size) -> Bool {
+  for step, point in one {
+    if not is_same_place(point, other[(start + step) % one.size]) { return false }
+  }
+
+  true
+}
+
+fn matches_backward(one: [Vector], other: [Vector], start: Size) -> Bool {
+  for step, point in one {
+    if not is_same_place(point, other[(start + one.size - step) % one.size]) { return false }
+  }
+
+  true
+}
+
+fn is_same_place(one: Vector, other: Vector) -> Bool {
+  (one.x - other.x).abs() <= same_place and (one.y - other.y).abs() <= same_place
+}
