@@ -1,0 +1,59 @@
+// The list of closed paths that the page shows. Anything may propose a path, and this decides.
+import ./cycle { Cycle, Period, is_repeat, is_same_path }
+import ./wall { Wall }
+
+pub type Catalog {
+  pub readonly wall: Wall,
+  pub readonly period: Period,
+  pub readonly cycles: List<Cycle>,
+}
+  // Every path has been retraced on this very wall.
+  claim every cycle in @cycles { cycle.closes_on(@wall) }
+  // It has the chosen number of bounces, and doesn't close sooner.
+  claim every cycle in @cycles { cycle.points.size == @period and not is_repeat(cycle.points) }
+  // No path is listed twice.
+  claim every later in 0..@cycles.size {
+    every earlier in 0..later {
+      not is_same_path(@cycles[earlier].points, @cycles[later].points)
+    }
+  }
+
+pub fn Catalog.new(wall: Wall, period: Period) -> Catalog { Catalog { wall, period, cycles: [] } }
+
+// Lists the path that bounces at these phases, if it really closes and is new.
+pub fn Catalog.propose(edit self, phases: [F64]) {
+  // The paths that were listed keep their places.
+  claim identical(@wall, old @wall) and @period == old @period
+  claim old @cycles.size <= @cycles.size <= old @cycles.size + 1
+  claim every index, cycle in old @cycles { identical(@cycles[index], cycle) }
+
+  if phases.size != @period { return }
+  cycle = Cycle.retraced(@wall, phases) else return
+  if is_repeat(cycle.points) { return }
+  if @cycles.any(listed => is_same_path(listed.points, cycle.points)) { return }
+  if @cycles.any(listed => are_one_family(listed, cycle)) { return }
+  @cycles.push(cycle)
+}
+
+// In a circle or an ellipse, a closed path can slide round the wall without changing its length.
+// One path stands for each of those endless families.
+fn are_one_family(one: Cycle, other: Cycle) -> Bool {
+  one.stability() == :neutral
+    and other.stability() == :neutral
+    and one.turns() == other.turns()
+    and one.length().is_near(other.length(), 1e-7)
+}
+
+// The cycles' indexes, with the stable ones first, and then from the shortest to the longest.
+pub fn Catalog.order(self) -> List<Int> {
+  claim is_permutation(result, range_list(0, @cycles.size))
+
+  var indexes = List.filled_by(@cycles.size, index => index)
+  indexes.sort_by(index => rank(@cycles[index]))
+  indexes
+}
+
+// Mirror images differ in length only by rounding, which mustn't make them swap places.
+fn rank(cycle: Cycle) -> (Int, Int) {
+  (Int(cycle.stability()), (cycle.length() * 1e7).round().to_int_clamped())
+}
