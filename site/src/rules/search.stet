@@ -1,0 +1,109 @@
+// The search for closed paths. It rests on Birkhoff's observation that a polygon in the wall is a
+// billiard path just when sliding any of its corners leaves its length unchanged, to first order.
+// Nothing here is trusted, since the catalog retraces each path before listing it.
+import math { tau }
+import ./bounce { Shot }
+import ./catalog { Catalog }
+import ./cycle { Cycle, Period }
+import ./matrix { Matrix }
+import ./scatter { scattered }
+import ./wall { Wall }
+
+const stars_for_each_turn = 16
+const shots_for_each_bounce = 60
+const most_steps = 40
+const longest_step = 0.3
+
+// Adds all the paths that can be found.
+pub fn search(take catalog: Catalog) -> Catalog {
+  for guess in stars(catalog.period) + open_paths(catalog.wall, catalog.period) {
+    if settle(catalog.wall, guess) is some(phases) { catalog.propose(phases) }
+  }
+
+  catalog
+}
+
+// Adds the path that a cycle of a slightly different wall has turned into, if it's still there.
+pub fn carry_over(edit catalog: Catalog, cycle: Cycle) {
+  phases = settle(catalog.wall, cycle.phases) else return
+  for index, phase in phases {
+    if (phase - cycle.phases[index]).abs() > longest_step { return }
+  }
+
+  catalog.propose(phases)
+}
+
+// The circle's own closed paths, which every oval has bent copies of.
+fn stars(period: Period) -> List<List<F64>> {
+  var guesses = List<List<F64>>()
+  for turns in 1..=period / 2 {
+    for variant in 0..stars_for_each_turn {
+      start = F64(variant) / F64(stars_for_each_turn)
+      guesses.push(List.filled_by(period, step => tau * (start + F64(step * turns)) / F64(period)))
+    }
+  }
+
+  guesses
+}
+
+// Real shots, which lead to the paths that a circle doesn't have. Those that go clockwise would
+// only find the same paths backward.
+fn open_paths(wall: Wall, period: Period) -> List<List<F64>> {
+  List.filled_by(shots_for_each_bounce * period, index => {
+    place = scattered(index)
+    start = Shot.near(place.x, place.y.acos().to_degrees()).start(wall)
+    start.path(wall, period - 1).map(bounce => bounce.phase)
+  })
+}
+
+// Slides a polygon's corners by Newton's method, until its length has no slope left.
+fn settle(wall: Wall, guess: [F64]) -> List<F64>? {
+  var phases: List<F64> = guess
+  for _ in 0..most_steps {
+    Slopes { first, second } = try slopes_of_length(wall, phases)
+    steepest = largest(first)
+    if steepest < 1e-13 { return phases }
+    step = try damped(second, phases.size, steepest / 2.0).solve(first)
+    scale = min(1.0, longest_step / largest(step))
+    for index, amount in step { phases[index] -= scale * amount }
+  }
+
+  none
+}
+
+// Along a family of equal paths the matrix is singular, and this keeps the step finite there.
+fn damped(take matrix: Matrix, size: Size, amount: F64) -> Matrix {
+  for index in 0..size { matrix.add(index, index, -amount) }
+  matrix
+}
+
+fn largest(values: [F64]) -> F64 {
+  var most = 0.0
+  for value in values { most = max(most, value.abs()) }
+  most
+}
+
+// The first and second derivatives of a polygon's length, by the phases of its corners.
+data Slopes { first: List<F64>, second: Matrix }
+
+// It's none if two corners have run together.
+fn slopes_of_length(wall: Wall, phases: [F64]) -> Slopes? {
+  spots = phases.map(phase => wall.curve.at(phase))
+  var first = List.filled(spots.size, 0.0), second = Matrix(spots.size)
+  for here, from in spots {
+    there = (here + 1) % spots.size
+    to = spots[there]
+    length = from.point.distance_to(to.point)
+    if not (length > 1e-3) { return none }
+    side = (to.point - from.point) / length
+    (from_across, to_across) = (side.cross(from.velocity), side.cross(to.velocity))
+    first[here] -= side.dot(from.velocity)
+    first[there] += side.dot(to.velocity)
+    second.add(here, here, from_across * from_across / length - side.dot(from.acceleration))
+    second.add(there, there, to_across * to_across / length + side.dot(to.acceleration))
+    second.add(here, there, -from_across * to_across / length)
+    second.add(there, here, -from_across * to_across / length)
+  }
+
+  Slopes { first, second }
+}

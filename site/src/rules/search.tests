@@ -1,0 +1,82 @@
+import math { pi }
+import ./bounce { Bounce }
+import ./shapes { Shape }
+
+fn found(shape: Shape, period: Period) -> List<Cycle> {
+  catalog = search(Catalog(shape.wall(), period))
+  catalog.order().map(index => catalog.cycles[index])
+}
+
+test "a circle has one family for each star polygon, and nothing else" {
+  period = Period(each(2..=12))
+  expected = List.filled_by(period / 2, index => index + 1).filter(turns => turns.gcd(period) == 1)
+  cycles = found(:circle, period)
+  expect cycles.map(cycle => cycle.turns()) == expected
+  for cycle in cycles {
+    side = 2.0 * (pi * F64(cycle.turns()) / F64(period)).sin()
+    expect cycle.stability() == :neutral and cycle.length().is_near(F64(period) * side, 1e-9)
+  }
+}
+
+test "an ellipse's paths of two bounces are its axes" {
+  cycles = found(:ellipse, 2)
+  expect cycles.map(cycle => (cycle.stability().label, cycle.length().to_fixed(9)))
+    == [("Stable", "4.000000000"), ("Unstable", "6.000000000")]
+}
+
+// By Poncelet's theorem these are families. The parallelograms are as long as the diamond.
+test "an ellipse's paths of four bounces are its parallelograms and its bow ties" {
+  cycles = found(:ellipse, 4)
+  expect cycles.map(cycle => (cycle.stability().label, cycle.turns()))
+    == [("Neutral", 1), ("Neutral", 2)]
+  expect cycles[0].length().is_near(4.0 * 1.5.hypot(1.0), 1e-9)
+}
+
+test "a lopsided table has the two paths that Birkhoff promises for each number of turns" {
+  period = Period(each(2..=9))
+  cycles = found(:pebble, period)
+  for turns in 1..=period / 2 {
+    if turns.gcd(period) == 1 { expect cycles.count(cycle => cycle.turns() == turns) >= 2 }
+  }
+}
+
+// This shares nothing with the search. It fires square on from all round the wall, and counts the
+// places where the ball goes from landing on one side of square to the other.
+test "every path of two bounces is found" (shape: Shape) {
+  if shape == :circle { return }
+  wall = shape.wall()
+  leans = List.filled_by(500, step => {
+    Bounce.leaving(wall, 0.001 + tau * F64(step) / 500.0, pi / 2.0).next(wall).degrees() < 90.0
+  })
+
+  var ends = 0
+  for step, lean in leans {
+    if lean != leans[(step + 1) % 500] { ends += 1 }
+  }
+
+  expect found(shape, 2).size * 2 == ends
+}
+
+// How far a ball gets from a cycle's first point over many laps, after a shot that's a little out.
+fn furthest_stray(wall: Wall, cycle: Cycle) -> F64 {
+  shot = Shot.near(cycle.shot.position, cycle.shot.degrees + 1e-5)
+  path = shot.start(wall).path(wall, 400 * cycle.points.size)
+  largest(
+    List.filled_by(400, lap => path[lap * cycle.points.size].point.distance_to(cycle.points[0]))
+  )
+}
+
+test "a nudged ball stays by a stable path, and leaves an unstable one" {
+  shape = each(Shape.pebble, Shape.plectrum, Shape.stadium)
+  cycles = found(shape, Period(each(2..=4)))
+  expect cycles.size >= 2
+  for cycle in cycles {
+    expect (furthest_stray(shape.wall(), cycle) < 1e-3) == (cycle.stability() == :stable)
+  }
+}
+
+test "a path is carried over to a wall that's nearly the same" {
+  var catalog = Catalog(Shape.egg.wall(), 2)
+  carry_over(edit catalog, found(:ellipse, 2)[1])
+  expect catalog.cycles.map(cycle => cycle.length().to_fixed(9)) == ["5.520000000"]
+}
