@@ -1,3 +1,20 @@
+import site
+import ./views/shape_picker { ShapePicker }
+import ./views/table { Table }
+
+const config = site.Config { base: "./" }
+
 view Page() {
-  <main class="flow"><h1>"Billiards in Any Oval"</h1></main>
+  <main class="dark">
+    <header class="masthead">
+      <h1>"Billiards in Any Oval"</h1>
+      <ShapePicker/>
+    </header>
+    <div class="panels">
+      <section class="panel">
+        <header><h2>"The table"</h2></header>
+        <Table/>
+      </section>
+    </div>
+  </main>
 }

@@ -1,0 +1,41 @@
+// The table's picture has its own units, with y pointing down. This converts to and from them.
+import ../rules/vector { Vector }
+import ../rules/wall { Wall }
+
+pub const width = 780.0
+pub const height = 520.0
+const scale = 200.0
+
+pub fn place(point: Vector) -> Vector {
+  Vector { x: width / 2.0 + point.x * scale, y: height / 2.0 - point.y * scale }
+}
+
+// The point of the table that's under the pointer. The event has to be the whole picture's.
+pub fn point_under(event: PointerEvent) -> Vector {
+  x = event.x / event.width * width
+  y = event.y / event.height * height
+  Vector { x: x - width / 2.0, y: height / 2.0 - y } / scale
+}
+
+// The text for a polygon's or a polyline's `points`.
+pub fn trace_through(points: [Vector]) -> Text {
+  points.map(place).map(at => "{at.x.to_fixed(1)},{at.y.to_fixed(1)}").join(" ")
+}
+
+pub fn outline(wall: Wall, corners: Size) -> Text {
+  trace_through(wall.curve.sample(corners).map(spot => spot.point))
+}
+
+// The smallest `viewBox` that shows all of a wall, with a little room round it.
+pub fn box_round(wall: Wall) -> Text {
+  corners = wall.curve.sample(32).map(spot => place(spot.point))
+  var low = corners[0], high = corners[0]
+  for corner in corners {
+    low = Vector { x: min(low.x, corner.x), y: min(low.y, corner.y) }
+    high = Vector { x: max(high.x, corner.x), y: max(high.y, corner.y) }
+  }
+
+  [low.x - 24.0, low.y - 24.0, high.x - low.x + 48.0, high.y - low.y + 48.0]
+    .map(number => number.to_fixed(0))
+    .join(" ")
+}

@@ -1,0 +1,41 @@
+// The billiard table, in layers: the cloth, the ball's trail, and then all that can be grabbed.
+import ../rules/vector { Vector }
+import ../rules/wall { Wall }
+import ../state/setup
+import ./picture
+import ./trail { Trail }
+
+pub view Table() {
+  live outline = picture.outline(setup.wall, 240)
+
+  <div class="stage">
+    <svg viewBox="0 0 {picture.width} {picture.height}" aria-hidden="true">
+      <polygon class="cloth" points={@outline}/>
+    </svg>
+    <Trail path={setup.shot.start(setup.wall).path(setup.wall, 500)}/>
+    <svg
+      id="table"
+      viewBox="0 0 {picture.width} {picture.height}"
+      role="group"
+      aria-label="The table"
+    >
+      <polygon class="wall" points={@outline}/>
+      <Ruler wall={setup.wall}/>
+    </svg>
+  </div>
+}
+
+// Marks along the wall, which match those along the bottom of the chart.
+view Ruler(wall: Wall) {
+  <g class="ruler">
+    for step in 0..20 {
+      spot = wall.spot_at(F64(step) / 20.0)
+      outward = -spot.velocity.left() / spot.velocity.length()
+      <polyline points={picture.trace_through([spot.point, spot.point + outward * 0.04])}/>
+      if step % 5 == 0 {
+        at = picture.place(spot.point + Vector { x: outward.x * 0.17, y: outward.y * 0.11 })
+        <text x={at.x} y={at.y}>"{step * 5}%"</text>
+      }
+    }
+  </g>
+}
