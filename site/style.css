@@ -10,9 +10,10 @@
   --cloth: #0c3531;
   --wall: #cfe3dc;
   --ball: #ffd98a;
+  --chaos: #f06e82;
 }
 
-body { background: var(--night) }
+html, body { background: var(--night) }
 
 main {
   display: grid;

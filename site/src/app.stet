@@ -1,4 +1,5 @@
 import site
+import ./views/chart { Chart, Legend }
 import ./views/shape_picker { ShapePicker }
 import ./views/table { Table }
 
@@ -14,6 +15,10 @@ view Page() {
       <section class="panel">
         <header><h2>"The table"</h2></header>
         <Table/>
+      </section>
+      <section class="panel">
+        <header><h2>"Every bounce"</h2><Legend/></header>
+        <Chart/>
       </section>
     </div>
   </main>

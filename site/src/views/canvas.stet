@@ -4,6 +4,7 @@ import ./picture
 
 pub const pixel_width = 1560
 pub const pixel_height = 1040
+pub const ball_color = "#ffd98a"
 
 // Wipes a canvas, and gives a pen that draws on it in the picture's units.
 pub fn fresh_pen(canvas: HTMLCanvasElement?) -> CanvasRenderingContext2D? {

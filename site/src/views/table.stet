@@ -12,7 +12,7 @@ pub view Table() {
     <svg viewBox="0 0 {picture.width} {picture.height}" aria-hidden="true">
       <polygon class="cloth" points={@outline}/>
     </svg>
-    <Trail path={setup.shot.start(setup.wall).path(setup.wall, 500)}/>
+    <Trail path={setup.path}/>
     <svg
       id="table"
       viewBox="0 0 {picture.width} {picture.height}"

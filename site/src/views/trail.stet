@@ -22,7 +22,7 @@ pub view Trail(path: List<Bounce>) {
 
 // Each line is faint and drawn by itself, so the table glows where they crowd together.
 fn draw(pen: CanvasRenderingContext2D, path: [Bounce]) {
-  pen.stroke_style = "#ffd98a"
+  pen.stroke_style = canvas.ball_color
   pen.line_width = 1.2
   pen.global_alpha = min(0.8, 12.0 / F64(path.size).pow(0.68))
   for index in 1..path.size {

@@ -1,0 +1,42 @@
+// The chart's background: many test shots, each followed for a long time. Mathematicians call this
+// a phase portrait.
+import math { pi }
+import ./bounce { Bounce, Shot }
+import ./scatter { scattered }
+import ./stability { Sensitivity }
+import ./vector { Vector }
+import ./wall { Wall }
+
+pub const test_shots = 100
+const enough_of_chaos = 400
+
+// The bounces of one test shot, as points of the chart.
+pub data Orbit { points: List<Vector>, is_chaotic: Bool }
+
+// The chart is a unit square, with the position across it and the angle up it.
+pub fn chart_point(wall: Wall, bounce: Bounce) -> Vector {
+  Vector { x: wall.position_at(bounce.phase), y: bounce.angle() / pi }
+}
+
+pub fn point_of_shot(shot: Shot) -> Vector { Vector { x: shot.position, y: shot.degrees / 180.0 } }
+
+pub fn shot_at(point: Vector) -> Shot { Shot.near(point.x, point.y * 180.0) }
+
+pub fn survey(wall: Wall, bounces: Size) -> List<Orbit> {
+  List.filled_by(test_shots, index => follow(wall, shot_at(scattered(index)), bounces))
+}
+
+fn follow(wall: Wall, shot: Shot, bounces: Size) -> Orbit {
+  var bounce = shot.start(wall), sensitivity = Sensitivity(), points = List<Vector>()
+  for _ in 0..bounces {
+    points.push(chart_point(wall, bounce))
+    next = bounce.next(wall)
+    sensitivity.follow(bounce, next)
+    bounce = next
+
+    // Chaotic shots all sprinkle the same regions, so more of their dots would show nothing new.
+    if points.size >= enough_of_chaos and sensitivity.is_chaotic() { break }
+  }
+
+  Orbit { points, is_chaotic: sensitivity.is_chaotic() }
+}

@@ -1,0 +1,24 @@
+import ./shapes { Shape }
+
+fn chaotic_shots(shape: Shape) -> Int { survey(shape.wall(), 400).count(orbit => orbit.is_chaotic) }
+
+test "a circle's orbits are level lines" {
+  orbits = survey(Shape.circle.wall(), 50)
+  expect orbits.size == 100
+  for orbit in orbits {
+    expect orbit.points.size == 50
+    expect orbit.points.all(point => point.y.is_near(orbit.points[0].y, 1e-10))
+  }
+}
+
+test "a circle and an ellipse have no chaos, and a stadium has little else" {
+  expect chaotic_shots(:circle) == 0
+  expect chaotic_shots(:ellipse) == 0
+  expect chaotic_shots(:stadium) > 60
+}
+
+test "a shot's first bounce is plotted where the shot is" {
+  (wall, shot) = (Shape.egg.wall(), Shot { position: 0.3, degrees: 45.0 })
+  expect chart_point(wall, shot.start(wall)).distance_to(Vector { x: 0.3, y: 0.25 }) < 1e-12
+  expect shot_at(point_of_shot(shot)) == shot
+}

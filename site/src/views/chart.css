@@ -1,0 +1,11 @@
+.paper { fill: var(--night); stroke: #ffffff26 }
+.tick { stroke: var(--muted-foreground) }
+text { fill: var(--muted-foreground); text-anchor: middle; dominant-baseline: central }
+text.angle { text-anchor: end }
+
+.legend { display: flex; gap: 14px; margin: 0 0 0 auto; padding: 0; list-style: none }
+.legend li { margin: 0; color: var(--muted-foreground); font-variant-numeric: tabular-nums; white-space: nowrap }
+.legend li::before { content: ""; display: inline-block; width: 8px; height: 8px; margin-right: 6px; border-radius: 50% }
+.own::before { background: var(--ball) }
+.orderly::before { background: linear-gradient(90deg, #67e9a8, #8867e9) }
+.chaotic::before { background: var(--chaos) }

@@ -1,0 +1,42 @@
+// The chart of each bounce's position against its angle.
+import ../rules/portrait { chart_point, test_shots }
+import ../rules/vector { Vector }
+import ../state/chart
+import ../state/setup
+import ./dots { Portrait, ShotDots }
+import ./picture
+import ./plot
+
+pub view Chart() {
+  <div class="stage">
+    <svg viewBox="0 0 {picture.width} {picture.height}" aria-hidden="true"><Axes/></svg>
+    <Portrait orbits={chart.orbits}/>
+    <ShotDots points={setup.path.map(bounce => chart_point(setup.wall, bounce))}/>
+  </div>
+}
+
+view Axes() {
+  bottom = plot.top + plot.height
+
+  <rect class="paper" x={plot.left} y={plot.top} width={plot.width} height={plot.height}/>
+  for step in 0..=4 {
+    at = plot.place(Vector { x: F64(step) / 4.0, y: F64(step) / 4.0 })
+    <path class="tick" d="M {at.x} {bottom} v 6 M {plot.left} {at.y} h -6"/>
+    <text class="position" x={at.x} y={bottom + 18.0}>"{step * 25}%"</text>
+    <text class="angle" x={plot.left - 10.0} y={at.y}>"{step * 45}°"</text>
+  }
+  <text x={plot.left + plot.width / 2.0} y={bottom + 41.0}>"position along the wall"</text>
+  <text transform="translate(16 {plot.top + plot.height / 2.0}) rotate(-90)">
+    "angle to the wall"
+  </text>
+}
+
+pub view Legend() {
+  <ul class="legend">
+    <li class="own">"your shot"</li>
+    if not chart.orbits.is_empty() {
+      <li class="orderly">"{test_shots - chart.chaotic_count} orderly shots"</li>
+      <li class="chaotic">"{chart.chaotic_count} chaotic"</li>
+    }
+  </ul>
+}
