@@ -10,6 +10,7 @@
   --cloth: #0c3531;
   --wall: #cfe3dc;
   --ball: #ffd98a;
+  --cue: #ffb52e;
   --chaos: #f06e82;
 }
 
@@ -33,6 +34,9 @@ h1 { margin: 0; font-size: 1.5rem; font-weight: 500 }
 .panel { border: 1px solid #ffffff12; border-radius: 12px; background: var(--slate) }
 .panel > header { display: flex; flex-wrap: wrap; align-items: baseline; gap: 0 12px; padding: 10px 14px 0 }
 .panel h2 { margin: 0; font-size: 1.1rem; font-weight: 500 }
+.panel > footer { display: flex; flex-wrap: wrap; align-items: center; gap: 8px 14px; padding: 4px 14px 10px }
+
+label.inline { display: flex; align-items: center; gap: 6px; color: var(--muted-foreground); font-weight: 400; white-space: nowrap }
 
 /* A stage is a pile of drawings of the same size. */
 .stage { position: relative; aspect-ratio: 3 / 2; font-size: 15px; user-select: none }

@@ -1,5 +1,6 @@
 import site
 import ./views/chart { Chart, Legend }
+import ./views/cue { ShotFields }
 import ./views/shape_picker { ShapePicker }
 import ./views/table { Table }
 
@@ -19,6 +20,7 @@ view Page() {
       <section class="panel">
         <header><h2>"Every bounce"</h2><Legend/></header>
         <Chart/>
+        <footer><ShotFields/></footer>
       </section>
     </div>
   </main>

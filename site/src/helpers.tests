@@ -1,5 +1,5 @@
-// Ways for page tests to read the drawings back.
-import test_tabs { BrowserTab, css }
+// Ways for page tests to use the page and read its drawings back.
+import test_tabs { BrowserTab, css, open_tab }
 import ./rules/vector { Vector }
 
 // The corners of a polygon or a polyline, in its picture's units.
@@ -17,4 +17,33 @@ pub fn number_in(text: Str) -> F64 { text.to_float() else panic("that isn't a nu
 pub fn color_in(tab: BrowserTab, selector: Str, x: F64, y: F64) -> test_tabs.TestColor {
   scale = tab.bounding_box(css(selector)).width / 780.0
   tab.color_at(css(selector), x * scale, y * scale)
+}
+
+// Opens the page with the circle chosen, and types in a shot.
+pub fn open_circle(percent: Str, degrees: Str) -> BrowserTab {
+  tab = open_tab("/")
+  tab.click("Circle")
+  type_shot(tab, percent, degrees)
+  tab
+}
+
+pub fn type_shot(tab: BrowserTab, percent: Str, degrees: Str) {
+  tab.type("Start position", percent)
+  tab.type("Start angle", degrees)
+  tab.press("enter")
+}
+
+// The shot's position and angle, as its fields show them.
+pub fn shot_of(tab: BrowserTab) -> (F64, F64) {
+  (
+    number_in(tab.value("Start position")).round_to(1),
+    number_in(tab.value("Start angle")).round_to(1),
+  )
+}
+
+pub fn drag(tab: BrowserTab, selector: Str, from: (F64, F64), to: (F64, F64)) {
+  tab.point_at(css(selector), from.0, from.1)
+  tab.pointer_down()
+  tab.point_at(css(selector), to.0, to.1)
+  tab.pointer_up()
 }

@@ -12,7 +12,8 @@ pub data Shot { position: Position, degrees: Degrees }
 // The nearest shot to these numbers. The position wraps round, and the angle stops short of
 // grazing the wall.
 pub fn Shot.near(position: F64, degrees: F64) -> Shot {
-  Shot { position: position.floor_mod(1.0), degrees: degrees.clamp(1.0, 179.0) }
+  wrapped = if position == 1.0 { position } else { position.floor_mod(1.0) }
+  Shot { position: wrapped, degrees: degrees.clamp(1.0, 179.0) }
 }
 
 // The ball as it leaves the wall. The tangent points counterclockwise, so the table is on its left.

@@ -8,3 +8,5 @@ pub var shot = Shot { position: 0.6, degrees: 38.0 }
 pub live path = @shot.start(@wall).path(@wall, 500)
 
 pub fn choose_shape(shape: Shape) { @wall = shape.wall() }
+
+pub fn aim(shot: Shot) { @shot = shot }

@@ -3,6 +3,9 @@
 text { fill: var(--muted-foreground); text-anchor: middle; dominant-baseline: central }
 text.angle { text-anchor: end }
 
+#chart { cursor: crosshair; touch-action: none }
+.start { fill: var(--cue); stroke: var(--night); stroke-width: 2.5; cursor: grab }
+
 .legend { display: flex; gap: 14px; margin: 0 0 0 auto; padding: 0; list-style: none }
 .legend li { margin: 0; color: var(--muted-foreground); font-variant-numeric: tabular-nums; white-space: nowrap }
 .legend li::before { content: ""; display: inline-block; width: 8px; height: 8px; margin-right: 6px; border-radius: 50% }

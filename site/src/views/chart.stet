@@ -1,7 +1,8 @@
 // The chart of each bounce's position against its angle.
-import ../rules/portrait { chart_point, test_shots }
+import ../rules/portrait { chart_point, point_of_shot, test_shots }
 import ../rules/vector { Vector }
 import ../state/chart
+import ../state/drag
 import ../state/setup
 import ./dots { Portrait, ShotDots }
 import ./picture
@@ -12,6 +13,19 @@ pub view Chart() {
     <svg viewBox="0 0 {picture.width} {picture.height}" aria-hidden="true"><Axes/></svg>
     <Portrait orbits={chart.orbits}/>
     <ShotDots points={setup.path.map(bounce => chart_point(setup.wall, bounce))}/>
+    <svg
+      id="chart"
+      viewBox="0 0 {picture.width} {picture.height}"
+      role="img"
+      aria-label="Each bounce's position against its angle"
+      on.pointerdown={if event.button == 0 { drag.press_chart(event.id, plot.point_under(event)) }}
+      on.pointermove={drag.move(event.id, plot.point_under(event))}
+      on.pointerup={drag.release(event.id)}
+      on.pointercancel={drag.release(event.id)}
+    >
+      start = plot.place(point_of_shot(setup.shot))
+      <circle class="start" cx={start.x} cy={start.y} r="8"/>
+    </svg>
   </div>
 }
 

@@ -10,11 +10,21 @@ pub fn place(point: Vector) -> Vector {
   Vector { x: width / 2.0 + point.x * scale, y: height / 2.0 - point.y * scale }
 }
 
-// The point of the table that's under the pointer. The event has to be the whole picture's.
+// Where the pointer is, in the picture's units. The event has to be the whole picture's.
+pub fn pointer_in(event: PointerEvent) -> Vector {
+  Vector { x: event.x / event.width * width, y: event.y / event.height * height }
+}
+
+// The point of the table that's under the pointer.
 pub fn point_under(event: PointerEvent) -> Vector {
-  x = event.x / event.width * width
-  y = event.y / event.height * height
-  Vector { x: x - width / 2.0, y: height / 2.0 - y } / scale
+  at = pointer_in(event)
+  Vector { x: at.x - width / 2.0, y: height / 2.0 - at.y } / scale
+}
+
+// How near to a handle a press has to be, in the table's units. A finger gets more room.
+pub fn reach_of(event: PointerEvent) -> F64 {
+  pixels = if event.touch { 24.0 } else { 18.0 }
+  pixels / event.width * width / scale
 }
 
 // The text for a polygon's or a polyline's `points`.

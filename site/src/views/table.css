@@ -3,3 +3,6 @@
 
 .ruler polyline { stroke: var(--wall); stroke-width: 1.5; opacity: 0.6 }
 .ruler text { fill: var(--muted-foreground); text-anchor: middle; dominant-baseline: central }
+
+#table { cursor: crosshair; touch-action: none }
+#table.is-held { cursor: grabbing }

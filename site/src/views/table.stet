@@ -1,7 +1,9 @@
 // The billiard table, in layers: the cloth, the ball's trail, and then all that can be grabbed.
 import ../rules/vector { Vector }
 import ../rules/wall { Wall }
+import ../state/drag
 import ../state/setup
+import ./cue { Cue }
 import ./picture
 import ./trail { Trail }
 
@@ -18,9 +20,19 @@ pub view Table() {
       viewBox="0 0 {picture.width} {picture.height}"
       role="group"
       aria-label="The table"
+      class.is-held={drag.grip is not none}
+      on.pointerdown={
+        if event.button == 0 {
+          drag.press_table(event.id, picture.point_under(event), picture.reach_of(event))
+        }
+      }
+      on.pointermove={drag.move(event.id, picture.point_under(event))}
+      on.pointerup={drag.release(event.id)}
+      on.pointercancel={drag.release(event.id)}
     >
       <polygon class="wall" points={@outline}/>
       <Ruler wall={setup.wall}/>
+      <Cue/>
     </svg>
   </div>
 }
