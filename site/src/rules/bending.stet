@@ -1,0 +1,77 @@
+// Ways to change a wall. Each goes as far as it can while the wall is still fit to play on.
+import ./curve { Handles, handle_count, handles_along, phase_of_handle }
+import ./vector { Vector }
+import ./wall { Wall }
+
+pub type Handle = Int where 0 <= it < handle_count
+pub type Percent = Int where 0 <= it <= 100
+
+// How a handle got to where it was pulled, or that it couldn't.
+pub type Outcome = bent | stretched | stopped
+
+pub data Pulled { wall: Wall, outcome: Outcome }
+
+// Moves one handle and leaves the others alone, until the wall would dent. From there on the whole
+// table stretches after the handle, since stretching never makes a dent.
+pub fn pull(wall: Wall, handle: Handle, target: Vector) -> Pulled {
+  var handles = wall.handles
+  handles[handle] = target
+  if Wall.through(handles) is some(bent) { return Pulled { wall: bent, outcome: :bent } }
+  stretch(as_far_as_possible(wall, handles), handle, target)
+}
+
+// Moves a handle by a linear map that holds the opposite one still. An ellipse stays an ellipse.
+pub fn stretch(wall: Wall, handle: Handle, target: Vector) -> Pulled {
+  (held, anchor) = (wall.handles[handle], wall.handles[(handle + handle_count / 2) % handle_count])
+  along = wall.curve.at(phase_of_handle(handle)).velocity
+  var handles = wall.handles
+  for edit point in handles {
+    point += (target - held) * (along.cross(point - anchor) / along.cross(held - anchor))
+  }
+
+  if Wall.through(handles) is some(stretched) {
+    return Pulled { wall: stretched, outcome: :stretched }
+  }
+
+  Pulled { wall: as_far_as_possible(wall, handles), outcome: :stopped }
+}
+
+// The wall with only a share of its bends. With none of them, it's an ellipse.
+pub fn eased(wall: Wall, percent: Percent) -> Wall {
+  if percent == 100 { return wall }
+  ellipse = wall.curve.ellipse()
+  handles =
+    between(handles_along(phase => ellipse.at(phase).point), wall.handles, F64(percent) / 100.0)
+  Wall.through(handles) else as_far_as_possible(wall, handles)
+}
+
+// Whether the wall is an ellipse already, so that easing it would change nothing.
+pub fn is_ellipse(wall: Wall) -> Bool {
+  ellipse = wall.curve.ellipse()
+  for index, point in wall.handles {
+    if point.distance_to(ellipse.at(phase_of_handle(index)).point) > 1e-9 { return false }
+  }
+
+  true
+}
+
+// Halves its way to the last good wall on the way to handles that don't make one.
+fn as_far_as_possible(wall: Wall, goal: Handles) -> Wall {
+  var best = wall, reached = 0.0, step = 0.5
+  for _ in 0..12 {
+    if Wall.through(between(wall.handles, goal, reached + step)) is some(further) {
+      best = further
+      reached += step
+    }
+
+    step /= 2.0
+  }
+
+  best
+}
+
+fn between(from: Handles, to: Handles, share: F64) -> Handles {
+  var handles = from
+  for index in 0..handle_count { handles[index] += (to[index] - from[index]) * share }
+  handles
+}

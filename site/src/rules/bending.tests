@@ -1,0 +1,84 @@
+import ./bounce { Shot }
+import ./catalog { Catalog }
+import ./search { search }
+import ./shapes { Shape }
+
+test "a small pull moves just that handle" {
+  circle = Shape.circle.wall()
+  pulled = pull(circle, 0, Vector { x: 1.1, y: 0.05 })
+  expect pulled.outcome == :bent and pulled.wall.handles[0] == Vector { x: 1.1, y: 0.05 }
+  expect pulled.wall.handles[1..] == circle.handles[1..]
+}
+
+test "a push that would dent the wall squashes the table, and the handle still follows" {
+  circle = Shape.circle.wall()
+  pulled = pull(circle, 2, Vector { y: 0.4 })
+  expect pulled.outcome == :stretched
+  expect pulled.wall.handles[2].distance_to(Vector { y: 0.4 }) < 1e-12
+  expect pulled.wall.handles[6].distance_to(circle.handles[6]) < 1e-12
+}
+
+test "a pull off the picture stops at its edge" {
+  pulled = pull(Shape.circle.wall(), 0, Vector { x: 5.0 })
+  expect pulled.outcome == :stopped and pulled.wall.handles[0].x.is_near(1.84, 0.002)
+}
+
+test "stretching a circle makes an ellipse, and pulling it doesn't" {
+  expect is_ellipse(stretch(Shape.circle.wall(), 1, Vector { x: 0.9, y: 0.7 }).wall)
+  expect not is_ellipse(pull(Shape.circle.wall(), 1, Vector { x: 0.8, y: 0.7 }).wall)
+}
+
+test "easing takes out a share of the bends" {
+  for (percent, x) in [(0, 1.04), (30, 1.07), (100, 1.14)] {
+    expect eased(Shape.plectrum.wall(), percent).handles[0].x.is_near(x, 1e-12)
+  }
+}
+
+data Tug { handle: Handle, x: i8, y: i8, is_stretch: Bool }
+
+fn mangled(shape: Shape, tugs: [Tug]) -> Wall {
+  var wall = shape.wall()
+  for tug in tugs {
+    target = wall.handles[tug.handle] + Vector { x: F64(tug.x), y: F64(tug.y) } / 60.0
+    wall = (if tug.is_stretch {
+      stretch(wall, tug.handle, target)
+    } else {
+      pull(wall, tug.handle, target)
+    }).wall
+  }
+
+  wall
+}
+
+test "a wall that's been pulled about is convex between its samples, and keeps the ball in" (
+  shape: Shape,
+  tugs: [Tug; 4],
+  place: u8,
+  aim: u8,
+) {
+  wall = mangled(shape, tugs)
+  spots = wall.curve.sample(2000)
+  expect spots.all(spot => spot.turning() > 0.0)
+  path = Shot.near(F64(place) / 255.0, F64(aim)).start(wall).path(wall, 200)
+  for index in 1..path.size {
+    (from, to) = (path[index - 1], path[index])
+    expect from.heading.cross(to.point - from.point).abs() < 1e-9
+    expect from.heading.dot(to.point - from.point) > 0.0 and to.tangent.cross(to.heading) > 0.0
+  }
+}
+
+test "a wall that's been pulled about eases all the way to an ellipse" (
+  shape: Shape,
+  tugs: [Tug; 4],
+  percent: Percent,
+) {
+  wall = mangled(shape, tugs)
+  relaxed = eased(wall, 0)
+  expect is_ellipse(relaxed)
+  expected = between(relaxed.handles, wall.handles, F64(percent) / 100.0)
+  expect eased(wall, percent).handles[3].distance_to(expected[3]) < 1e-9
+}
+
+test "a wall that's been pulled about still has closed paths" (shape: Shape, tugs: [Tug; 4]) {
+  expect not search(Catalog(mangled(shape, tugs), 3)).cycles.is_empty()
+}
