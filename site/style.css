@@ -37,6 +37,9 @@ h1 { margin: 0; font-size: 1.5rem; font-weight: 500 }
 .panel > footer { display: flex; flex-wrap: wrap; align-items: center; gap: 8px 14px; padding: 4px 14px 10px }
 
 label.inline { display: flex; align-items: center; gap: 6px; color: var(--muted-foreground); font-weight: 400; white-space: nowrap }
+.grow { flex: 1 }
+.grow input { flex: 1; min-width: 70px }
+.hint { margin: 0; color: var(--muted-foreground) }
 
 /* A stage is a pile of drawings of the same size. */
 .stage { position: relative; aspect-ratio: 3 / 2; font-size: 15px; user-select: none }

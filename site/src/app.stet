@@ -1,6 +1,8 @@
 import site
+import widgets/tooltips { Tooltips }
 import ./views/chart { Chart, Legend }
 import ./views/cue { ShotFields }
+import ./views/handles { BendControls, WallHint }
 import ./views/shape_picker { ShapePicker }
 import ./views/table { Table }
 
@@ -14,8 +16,9 @@ view Page() {
     </header>
     <div class="panels">
       <section class="panel">
-        <header><h2>"The table"</h2></header>
+        <header><h2>"The table"</h2><WallHint/></header>
         <Table/>
+        <footer><BendControls/></footer>
       </section>
       <section class="panel">
         <header><h2>"Every bounce"</h2><Legend/></header>
@@ -23,5 +26,6 @@ view Page() {
         <footer><ShotFields/></footer>
       </section>
     </div>
+    <Tooltips/>
   </main>
 }

@@ -47,3 +47,13 @@ pub fn drag(tab: BrowserTab, selector: Str, from: (F64, F64), to: (F64, F64)) {
   tab.point_at(css(selector), to.0, to.1)
   tab.pointer_up()
 }
+
+// Where a wall's handle is drawn, to the nearest unit. They're numbered from 1.
+pub fn handle_at(tab: BrowserTab, number: Int) -> (Int, Int) {
+  center_of(tab, "Handle {number}, which the arrow keys move")
+}
+
+pub fn center_of(tab: BrowserTab, target: Str) -> (Int, Int) {
+  (x, y) = (tab.attribute(target, "cx") else "", tab.attribute(target, "cy") else "")
+  (number_in(x).round().to_int_clamped(), number_in(y).round().to_int_clamped())
+}

@@ -1,16 +1,22 @@
 // What a pointer is dragging, on the table or on the chart. Points are in the table's own units, or
 // in the chart's.
 import ../rules/aim
+import ../rules/bending { Handle, Outcome }
 import ../rules/portrait { shot_at }
 import ../rules/vector { Vector }
+import ../rules/wall { Wall }
 import ./setup
 
-pub type Grip = ball | arrow | chart
+pub type Grip = ball | arrow | wall(Handle) | chart
 
-// The offset leads from the pointer to the middle of what it holds, so that nothing jumps.
-data Hold { grip: Grip, pointer: Int, offset: Vector = Vector {} }
+// The offset leads from the pointer to the middle of what it holds, so that nothing jumps. Each
+// move bends the wall afresh from how it was at the press, so a handle can be taken back.
+data Hold { grip: Grip, pointer: Int, wall: Wall, offset: Vector = Vector {} }
 
 var hold: Hold? = none
+
+// How the latest move of a wall's handle went.
+pub var outcome = Outcome.bent
 
 pub live grip = @hold?.grip
 
@@ -18,33 +24,70 @@ pub live grip = @hold?.grip
 pub fn press_table(pointer: Int, point: Vector, reach: F64) {
   if @hold is not none { return }
   near = handles().filter(((_, place)) => place.distance_to(point) <= reach)
-  if near.min_by(((_, place)) => place.distance_to(point)) is some((grip, place)) {
-    @hold = Hold { grip, pointer, offset: place - point }
+  if near.min_by(((grip, place)) => place.distance_to(point) + handicap(grip))
+      is some((grip, place)) {
+    @hold = Hold { grip, pointer, wall: setup.wall, offset: place - point }
   } else {
-    @hold = Hold { grip: :arrow, pointer }
+    @hold = Hold { grip: :arrow, pointer, wall: setup.wall }
     move(pointer, point)
   }
 }
 
+// The ball is drawn over the wall's handles, so it wins a close call.
+fn handicap(grip: Grip) -> F64 {
+  if grip is :wall(_) { 0.025 } else { 0.0 }
+}
+
 fn handles() -> List<(Grip, Vector)> {
-  [(:ball, setup.shot.start(setup.wall).point), (:arrow, aim.arrow_tip(setup.wall, setup.shot))]
+  var handles: List<(Grip, Vector)> = [
+    (:ball, setup.shot.start(setup.wall).point),
+    (:arrow, aim.arrow_tip(setup.wall, setup.shot)),
+  ]
+  for handle, point in setup.wall.handles { handles.push((:wall(handle), point)) }
+  handles
 }
 
 pub fn press_chart(pointer: Int, point: Vector) {
   if @hold is not none { return }
-  @hold = Hold { grip: :chart, pointer }
+  @hold = Hold { grip: :chart, pointer, wall: setup.wall }
   move(pointer, point)
 }
 
-pub fn move(pointer: Int, point: Vector) {
+pub fn move(pointer: Int, point: Vector, is_stretch: Bool = false) {
   held = @hold else return
   if held.pointer != pointer { return }
   target = point + held.offset
   match held.grip {
     :ball => setup.aim(aim.slid_toward(setup.wall, setup.shot, target))
     :arrow => setup.aim(aim.aimed_at(setup.wall, setup.shot, target))
+    :wall(handle) => move_handle(held.wall, handle, target, is_stretch)
     :chart => setup.aim(shot_at(target))
   }
+}
+
+pub fn step_handle(handle: Handle, step: Vector, is_stretch: Bool) {
+  move_handle(setup.wall, handle, setup.wall.handles[handle] + step, is_stretch)
+}
+
+fn move_handle(from: Wall, handle: Handle, target: Vector, is_stretch: Bool) {
+  // A mere click mustn't reset the Bend slider.
+  if target.distance_to(setup.wall.handles[handle]) < 1e-9 { return }
+  pulled = if is_stretch {
+    bending.stretch(from, handle, target)
+  } else {
+    bending.pull(from, handle, target)
+  }
+
+  setup.reshape(pulled.wall)
+  report(pulled.outcome)
+}
+
+action report(outcome: Outcome) {
+  restart if running
+
+  @outcome = outcome
+  await sleep(3s)
+  @outcome = :bent
 }
 
 pub fn release(pointer: Int) {

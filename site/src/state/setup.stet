@@ -1,12 +1,43 @@
 // What the person has chosen: the wall and the shot.
+import ../rules/bending { Percent, eased }
 import ../rules/bounce { Shot }
 import ../rules/shapes { Shape }
+import ../rules/wall { Wall }
 
-pub var wall = Shape.pebble.wall()
+const dissolve_step = 120ms
+
+// The wall as it was drawn, and the share of its bends that are in play.
+pub var design = Shape.pebble.wall()
+pub var bend: Percent = 100
 pub var shot = Shot { position: 0.6, degrees: 38.0 }
 
+pub live wall = eased(@design, @bend)
 pub live path = @shot.start(@wall).path(@wall, 500)
 
-pub fn choose_shape(shape: Shape) { @wall = shape.wall() }
+pub fn reshape(wall: Wall) {
+  @design = wall
+  set_bend(100)
+}
+
+pub fn set_bend(percent: Percent) {
+  dissolve.stop()
+  @bend = percent
+}
 
 pub fn aim(shot: Shot) { @shot = shot }
+
+// Relaxes the wall into its ellipse, and then slowly brings its bends back.
+pub action dissolve() {
+  restart if running
+
+  @bend = 0
+  await sleep(1s)
+  while @bend < 100 {
+    @bend += 1
+    await sleep(dissolve_step)
+  }
+}
+
+pub fn toggle_dissolve() {
+  if dissolve.running { dissolve.stop() } else { dissolve() }
+}

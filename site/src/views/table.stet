@@ -4,6 +4,7 @@ import ../rules/wall { Wall }
 import ../state/drag
 import ../state/setup
 import ./cue { Cue }
+import ./handles { Handles }
 import ./picture
 import ./trail { Trail }
 
@@ -26,12 +27,13 @@ pub view Table() {
           drag.press_table(event.id, picture.point_under(event), picture.reach_of(event))
         }
       }
-      on.pointermove={drag.move(event.id, picture.point_under(event))}
+      on.pointermove={drag.move(event.id, picture.point_under(event), is_stretch: event.shift)}
       on.pointerup={drag.release(event.id)}
       on.pointercancel={drag.release(event.id)}
     >
       <polygon class="wall" points={@outline}/>
       <Ruler wall={setup.wall}/>
+      <Handles/>
       <Cue/>
     </svg>
   </div>
