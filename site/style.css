@@ -11,6 +11,8 @@
   --wall: #cfe3dc;
   --ball: #ffd98a;
   --cue: #ffb52e;
+  --twin: #4cc9ff;
+  --order: #6be5b4;
   --chaos: #f06e82;
 }
 
@@ -37,6 +39,8 @@ h1 { margin: 0; font-size: 1.5rem; font-weight: 500 }
 .panel > footer { display: flex; flex-wrap: wrap; align-items: center; gap: 8px 14px; padding: 4px 14px 10px }
 
 label.inline { display: flex; align-items: center; gap: 6px; color: var(--muted-foreground); font-weight: 400; white-space: nowrap }
+.panel :is(select, input[type="number"]) { min-height: 0; height: 2rem; padding-block: 0 }
+.panel select { width: auto }
 .grow { flex: 1 }
 .grow input { flex: 1; min-width: 70px }
 .hint { margin: 0; color: var(--muted-foreground) }

@@ -1,5 +1,6 @@
 import site
 import widgets/tooltips { Tooltips }
+import ./views/ball { PathControls, PlayControls }
 import ./views/chart { Chart, Legend }
 import ./views/cue { ShotFields }
 import ./views/handles { BendControls, WallHint }
@@ -18,12 +19,12 @@ view Page() {
       <section class="panel">
         <header><h2>"The table"</h2><WallHint/></header>
         <Table/>
-        <footer><BendControls/></footer>
+        <footer><PlayControls/><BendControls/></footer>
       </section>
       <section class="panel">
         <header><h2>"Every bounce"</h2><Legend/></header>
         <Chart/>
-        <footer><ShotFields/></footer>
+        <footer><ShotFields/><PathControls/></footer>
       </section>
     </div>
     <Tooltips/>

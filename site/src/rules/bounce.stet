@@ -16,6 +16,11 @@ pub fn Shot.near(position: F64, degrees: F64) -> Shot {
   Shot { position: wrapped, degrees: degrees.clamp(1.0, 179.0) }
 }
 
+// The same shot, a little nearer to square on. That way there's always room for the nudge.
+pub fn Shot.nudged(self, degrees: F64) -> Shot {
+  Shot.near(@position, if @degrees <= 90.0 { @degrees + degrees } else { @degrees - degrees })
+}
+
 // The ball as it leaves the wall. The tangent points counterclockwise, so the table is on its left.
 pub type Bounce {
   pub readonly phase: F64,
@@ -26,7 +31,7 @@ pub type Bounce {
 }
 
 // The angle from the tangent to the heading, in radians.
-pub fn Bounce.angle(self) -> F64 { @tangent.cross(@heading).atan2(@tangent.dot(@heading)) }
+pub fn Bounce.angle(self) -> F64 { @tangent.angle_to(@heading) }
 
 pub fn Bounce.degrees(self) -> F64 { @angle().to_degrees() }
 

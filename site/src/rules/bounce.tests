@@ -68,3 +68,4 @@ test "a grazing shot goes on for thousands of bounces" (shape: Shape) {
 
 expect Shot.near(-0.25, 200.0) == Shot { position: 0.75, degrees: 179.0 }
 expect Shot.near(1.5, -3.0) == Shot { position: 0.5, degrees: 1.0 }
+expect Shot.near(0.5, 179.0).nudged(0.5).degrees == 178.5

@@ -57,7 +57,7 @@ fn steepest_bounce(wall: Wall, phases: [F64]) -> (Int, F64)? {
     spot = wall.curve.at(phase)
     chord = wall.curve.at(phases[(index + 1) % phases.size]).point - spot.point
     if not (chord.length() > same_place) { return none }
-    angles.push((index, spot.velocity.cross(chord).atan2(spot.velocity.dot(chord)).to_degrees()))
+    angles.push((index, spot.velocity.angle_to(chord).to_degrees()))
   }
 
   angles.min_by(((_, degrees)) => (degrees - 90.0).abs())

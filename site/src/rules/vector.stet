@@ -11,6 +11,9 @@ pub fn Vector.cross(self, other: Vector) -> F64 { @x * other.y - @y * other.x }
 pub fn Vector.length(self) -> F64 { (@x * @x + @y * @y).sqrt() }
 pub fn Vector.distance_to(self, other: Vector) -> F64 { (other - self).length() }
 
+// The angle of the turn to the left that leads to `other`, from -pi to pi.
+pub fn Vector.angle_to(self, other: Vector) -> F64 { @cross(other).atan2(@dot(other)) }
+
 // The same vector after a quarter turn to the left.
 pub fn Vector.left(self) -> Vector { Vector { x: -@y, y: @x } }
 

@@ -12,7 +12,6 @@ pub var bend: Percent = 100
 pub var shot = Shot { position: 0.6, degrees: 38.0 }
 
 pub live wall = eased(@design, @bend)
-pub live path = @shot.start(@wall).path(@wall, 500)
 
 pub fn reshape(wall: Wall) {
   @design = wall

@@ -5,6 +5,8 @@ text.angle { text-anchor: end }
 
 #chart { cursor: crosshair; touch-action: none }
 .start { fill: var(--cue); stroke: var(--night); stroke-width: 2.5; cursor: grab }
+.latest { fill: none; stroke: white; stroke-width: 2.5; pointer-events: none }
+.twin .latest { stroke: var(--twin); r: 13px }
 
 .legend { display: flex; gap: 14px; margin: 0 0 0 auto; padding: 0; list-style: none }
 .legend li { margin: 0; color: var(--muted-foreground); font-variant-numeric: tabular-nums; white-space: nowrap }

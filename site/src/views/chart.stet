@@ -1,8 +1,10 @@
 // The chart of each bounce's position against its angle.
+import ../rules/flight { Flight }
 import ../rules/portrait { chart_point, point_of_shot, test_shots }
 import ../rules/vector { Vector }
 import ../state/chart
 import ../state/drag
+import ../state/play
 import ../state/setup
 import ./dots { Portrait, ShotDots }
 import ./picture
@@ -12,7 +14,7 @@ pub view Chart() {
   <div class="stage">
     <svg viewBox="0 0 {picture.width} {picture.height}" aria-hidden="true"><Axes/></svg>
     <Portrait orbits={chart.orbits}/>
-    <ShotDots points={setup.path.map(bounce => chart_point(setup.wall, bounce))}/>
+    <ShotDots points={play.path.map(bounce => chart_point(setup.wall, bounce))}/>
     <svg
       id="chart"
       viewBox="0 0 {picture.width} {picture.height}"
@@ -25,8 +27,16 @@ pub view Chart() {
     >
       start = plot.place(point_of_shot(setup.shot))
       <circle class="start" cx={start.x} cy={start.y} r="8"/>
+      if play.has_twin { <g class="twin"><LatestBounce flight={play.twin}/></g> }
+      <LatestBounce flight={play.flight}/>
     </svg>
   </div>
+}
+
+view LatestBounce(flight: Flight) {
+  at = plot.place(chart_point(setup.wall, flight.bounce_at_hand()))
+
+  <circle class="latest" cx={at.x} cy={at.y} r="9"/>
 }
 
 view Axes() {

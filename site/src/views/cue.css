@@ -6,4 +6,4 @@
 circle { fill: var(--cue); stroke: var(--night); stroke-width: 2; cursor: grab }
 circle:hover { fill: white }
 
-input { width: 5.6em }
+input { width: 5.3em }

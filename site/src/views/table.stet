@@ -2,7 +2,9 @@
 import ../rules/vector { Vector }
 import ../rules/wall { Wall }
 import ../state/drag
+import ../state/play
 import ../state/setup
+import ./ball { Balls, Readouts }
 import ./cue { Cue }
 import ./handles { Handles }
 import ./picture
@@ -15,7 +17,7 @@ pub view Table() {
     <svg viewBox="0 0 {picture.width} {picture.height}" aria-hidden="true">
       <polygon class="cloth" points={@outline}/>
     </svg>
-    <Trail path={setup.path}/>
+    <Trail path={play.path}/>
     <svg
       id="table"
       viewBox="0 0 {picture.width} {picture.height}"
@@ -35,7 +37,9 @@ pub view Table() {
       <Ruler wall={setup.wall}/>
       <Handles/>
       <Cue/>
+      <Balls/>
     </svg>
+    <Readouts/>
   </div>
 }
 

@@ -1,0 +1,90 @@
+// The moving ball, and how much of its path is drawn.
+import ../rules/bounce { Shot }
+import ../rules/flight { Flight, longest_trail }
+import ../rules/stability { Sensitivity }
+import ./setup
+
+// The twin is a second ball, whose shot is this many degrees off.
+pub const twin_error = 0.01
+
+// A pace is a distance each second.
+pub table Speed | label: Str | pace: F64 {
+  slow          | "Slow"     | 1.0
+  normal        | "Normal"   | 3.5
+  fast          | "Fast"     | 30.0
+  blur          | "Blur"     | 400.0
+}
+
+// How many bounces are drawn before the ball gets to them.
+pub table Preview | label: Str | bounces: Size {
+  nothing         | "none"     | 0
+  few             | "10"       | 10
+  dozens          | "50"       | 50
+  many            | "400"      | 400
+  most            | "2,000"    | longest_trail
+}
+
+pub var is_playing = not Window.matches_media("(prefers-reduced-motion: reduce)")
+pub var speed = Speed.normal
+pub var preview = Preview.many
+pub var has_twin = false
+pub var flight = Flight(setup.wall, setup.shot)
+pub var twin = Flight(setup.wall, twin_shot(setup.shot))
+
+live forecast = setup.shot.start(setup.wall).path(setup.wall, longest_trail)
+live previewed = @forecast[..=@preview.bounces].list()
+live trail = @flight.trail
+
+pub live sensitivity = Sensitivity.along(@forecast)
+pub live count = @flight.count
+
+// The bounces that both pictures show. The ball adds its own once it has passed the preview.
+pub live path = if @count > @preview.bounces { @trail } else { @previewed }
+
+fn twin_shot(shot: Shot) -> Shot { shot.nudged(twin_error) }
+
+pub fn restart() {
+  @flight = Flight(setup.wall, setup.shot)
+  @twin = Flight(setup.wall, twin_shot(setup.shot))
+}
+
+task follow_setup {
+  restart on setup.wall, setup.shot
+
+  restart()
+}
+
+task fly {
+  run while @is_playing
+
+  var last_frame = await Window.next_frame()
+  loop {
+    now = await Window.next_frame()
+
+    // A hidden tab gets no frames, so a long gap counts as a short one.
+    distance = @speed.pace * min(now - last_frame, 100.0) / 1000.0
+    last_frame = now
+    @flight.advance(distance)
+    if @has_twin { @twin.advance(distance) }
+  }
+}
+
+pub fn toggle_playing() { @is_playing = not @is_playing }
+
+pub fn step() {
+  @is_playing = false
+  if @has_twin { @twin.advance(@flight.distance_to_wall()) }
+  @flight.step()
+}
+
+pub fn set_speed(speed: Speed) { @speed = speed }
+
+pub fn set_preview(preview: Preview) {
+  @preview = preview
+  restart()
+}
+
+pub fn set_twin(has_twin: Bool) {
+  @has_twin = has_twin
+  restart()
+}

@@ -1,0 +1,129 @@
+// The moving ball on the table, and the controls that play it.
+import icons { Icon }
+import ../rules/bending { is_ellipse }
+import ../rules/bounce { Bounce }
+import ../rules/flight { Flight }
+import ../rules/vector { Vector }
+import ../state/play { Preview, Speed }
+import ../state/setup
+import ./picture
+
+pub view Balls() {
+  <g class="balls">
+    if not play.is_playing and play.flight.latest_angles() is not none {
+      <Angles bounce={play.flight.latest()}/>
+    }
+    if play.has_twin { <g class="twin"><Ball flight={play.twin}/></g> }
+    <g class="first"><Ball flight={play.flight}/></g>
+  </g>
+}
+
+// Tails of several lengths lie over each other, so that together they fade away from the ball.
+view Ball(flight: Flight) {
+  for step in 1..=6 {
+    <polyline class="tail" points={picture.trace_through(flight.tail(0.25 * F64(step)))}/>
+  }
+
+  at = picture.place(flight.ball())
+
+  <circle class="ball" cx={at.x} cy={at.y} r="6.5"/>
+}
+
+// The two equal angles of a bounce, as wedges that lie against the tangent.
+view Angles(bounce: Bounce) {
+  (point, tangent) = (bounce.point, bounce.tangent)
+
+  <polygon class="wedge" points={wedge(point, tangent, bounce.angle())}/>
+  <polygon class="wedge" points={wedge(point, -tangent, -bounce.angle())}/>
+  <polyline
+    class="tangent"
+    points={picture.trace_through([point - tangent * 0.42, point + tangent * 0.42])}
+  />
+}
+
+// An angle of over 90 degrees is shown from its other side, or the two wedges would overlap.
+fn wedge(point: Vector, edge: Vector, angle: F64) -> Text {
+  sweep = angle.sin().asin()
+  arc = List.filled_by(13, step => point + edge.turned(sweep * F64(step) / 12.0) * 0.3)
+  picture.trace_through(arc + [point])
+}
+
+pub view PlayControls() {
+  live toggle = if play.is_playing { "Pause" } else { "Play" }
+
+  <div class="transport">
+    <button
+      class="icon small"
+      aria-label={@toggle}
+      data-tip={@toggle}
+      on.click={play.toggle_playing()}
+    >
+      <Icon name={if play.is_playing { icons.pause } else { icons.play }}/>
+    </button>
+    <button
+      class="icon small"
+      aria-label="Next bounce"
+      data-tip="Next bounce"
+      on.click={play.step()}
+    >
+      <Icon name={icons.step_forward}/>
+    </button>
+    <button
+      class="icon small"
+      aria-label="Shoot again"
+      data-tip="Shoot again"
+      on.click={play.restart()}
+    >
+      <Icon name={icons.rotate_ccw}/>
+    </button>
+    <select aria-label="Speed" value={play.speed} on.change={play.set_speed(value)}>
+      for speed in Speed.all { <option value={speed.name}>{speed.label}</option> }
+    </select>
+  </div>
+}
+
+pub view PathControls() {
+  <label class="inline" data-tip="How many bounces are drawn before the ball gets to them">
+    "Preview"
+    <select aria-label="Preview" value={play.preview} on.change={play.set_preview(value)}>
+      for preview in Preview.all { <option value={preview.name}>{preview.label}</option> }
+    </select>
+  </label>
+  <label class="inline" data-tip="A second ball, aimed just {play.twin_error}° off">
+    <input
+      type="checkbox"
+      role="switch"
+      checked={play.has_twin}
+      on.change={play.set_twin(checked)}
+    />
+    "Twin"
+  </label>
+}
+
+// The figures in the table's corners.
+pub view Readouts() {
+  <p class="readout count">
+    <strong>"Bounce {play.count.with_commas()}"</strong>
+    if not play.is_playing and play.flight.latest_angles() is some((arriving, leaving)) {
+      <span class="angles">"in {arriving.to_fixed(1)}°, out {leaving.to_fixed(1)}°"</span>
+    }
+  </p>
+  <p class="readout verdict">
+    if is_ellipse(setup.wall) {
+      <strong class="orderly">"Orderly"</strong>
+      <span>"an ellipse has no chaos"</span>
+    } else if play.sensitivity.is_chaotic() {
+      <strong class="chaotic">"Looks chaotic"</strong>
+      <span>"errors double in {play.sensitivity.bounces_to_double().to_fixed(1)} bounces"</span>
+    } else {
+      <strong class="orderly">"Looks orderly"</strong>
+      <span>"errors grow slowly at most"</span>
+    }
+  </p>
+  if play.has_twin {
+    <p class="readout gap">
+      <strong>"Twin"</strong>
+      <span>"{play.flight.ball().distance_to(play.twin.ball()).to_fixed(4)} away"</span>
+    </p>
+  }
+}

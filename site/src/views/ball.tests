@@ -1,0 +1,94 @@
+import test_tabs { BrowserTab, css, open_blank_tab, open_tab, wait }
+import ../helpers { center_of, color_in, corners_of, number_in, open_circle, type_shot }
+
+with test_tabs
+
+fn ball_at(tab: BrowserTab) -> (Int, Int) { center_of(tab, css(".first .ball")) }
+
+test "the ball runs at its speed, pauses, and can be shot again" {
+  // Each crossing of the circle is 2 long, and the normal pace is 3.5.
+  tab = open_circle("0", "90")
+  wait(2s)
+  expect tab.is_visible("Bounce 3")
+  tab.click("Pause")
+  stopped_at = ball_at(tab)
+  wait(1s)
+  expect ball_at(tab) == stopped_at
+  tab.click("Shoot again")
+  expect tab.is_visible("Bounce 0") and ball_at(tab) == (590, 260)
+  tab.type("Speed", "Fast")
+  tab.click("Play")
+  wait(520ms)
+  expect tab.is_visible("Bounce 7")
+}
+
+test "stepping stops at each bounce, on the table and the chart, and shows its angles" {
+  tab = open_circle("0", "45")
+  tab.click("Next bounce")
+  expect ball_at(tab) == (390, 60)
+  tab.click("Next bounce")
+  wait(1s)
+  expect ball_at(tab) == (190, 260) and center_of(tab, css("#chart .latest")) == (411, 352)
+  expect tab.texts(css(".count")) == ["Bounce 2 in 45.0°, out 45.0°"]
+  expect corners_of(tab, ".tangent").map(end => (end.x, end.y)) == [(190.0, 176.0), (190.0, 344.0)]
+}
+
+test "a clockwise bounce shows its acute angles, and the twin is ringed at the same bounce" {
+  tab = open_circle("0", "135")
+  tab.click("Twin")
+  tab.click("Next bounce")
+  expect tab.texts(css(".angles")) == ["in 45.0°, out 45.0°"]
+  expect 583 <= center_of(tab, css("#chart .twin .latest")).0 <= 584
+}
+
+test "an ellipse is never called chaotic, even along its unstable axis" {
+  tab = open_circle("0", "90")
+  tab.click("Ellipse")
+  expect tab.texts(css(".verdict")) == ["Orderly an ellipse has no chaos"]
+}
+
+test "a new wall or shot sends the ball back to its start, even while it's paused" {
+  tab = open_circle("0", "45")
+  tab.click("Next bounce")
+  tab.click("Ellipse")
+  expect tab.is_visible("Bounce 0") and ball_at(tab) == (690, 260)
+  tab.click("Next bounce")
+  type_shot(tab, "50", "45")
+  expect tab.is_visible("Bounce 0") and ball_at(tab) == (90, 260)
+}
+
+test "with no preview, the path is drawn only as the ball gets there" {
+  tab = open_circle("0", "45")
+  tab.click("Pause")
+  expect color_in(tab, "#trail", 490.0, 160.0).a > 0
+  tab.type("Preview", "none")
+  expect color_in(tab, "#trail", 490.0, 160.0).a == 0
+  tab.click("Next bounce")
+  expect color_in(tab, "#trail", 490.0, 160.0).a > 0
+  expect color_in(tab, "#trail", 290.0, 160.0).a == 0
+}
+
+fn gap_after_30_bounces(tab: BrowserTab) -> F64 {
+  for _ in 0..30 { tab.click("Next bounce") }
+  number_in(tab.texts(css(".gap span"))[0].cut(' ').0)
+}
+
+test "the twin stays close in an orderly table, and is lost in a chaotic one" {
+  tab = open_tab("/")
+  tab.click("Pause")
+  tab.click("Twin")
+  tab.click("Egg")
+  type_shot(tab, "10", "8")
+  expect tab.is_visible("Looks orderly") and 0.0 < gap_after_30_bounces(tab) < 0.02
+  tab.click("Stadium")
+  type_shot(tab, "10", "70")
+  expect tab.is_visible("Looks chaotic") and gap_after_30_bounces(tab) > 0.2
+}
+
+test "the ball waits for Play if the device asks for less motion" {
+  tab = open_blank_tab()
+  tab.set_reduced_motion(true)
+  tab.visit("/")
+  wait(1s)
+  expect tab.is_visible("Play") and tab.is_visible("Bounce 0")
+}
