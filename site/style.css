@@ -45,6 +45,10 @@ label.inline { display: flex; align-items: center; gap: 6px; color: var(--muted-
 .grow input { flex: 1; min-width: 70px }
 .hint { margin: 0; color: var(--muted-foreground) }
 
+.is-stable { --tone: var(--order) }
+.is-unstable { --tone: #ff8a9b }
+.is-neutral { --tone: #b8c4ff }
+
 /* A stage is a pile of drawings of the same size. */
 .stage { position: relative; aspect-ratio: 3 / 2; font-size: 15px; user-select: none }
 .stage > :is(svg, canvas) { position: absolute; inset: 0; width: 100%; height: 100%; overflow: visible }

@@ -3,6 +3,7 @@ import widgets/tooltips { Tooltips }
 import ./views/ball { PathControls, PlayControls }
 import ./views/chart { Chart, Legend }
 import ./views/cue { ShotFields }
+import ./views/gallery { Gallery }
 import ./views/handles { BendControls, WallHint }
 import ./views/shape_picker { ShapePicker }
 import ./views/table { Table }
@@ -27,6 +28,7 @@ view Page() {
         <footer><ShotFields/><PathControls/></footer>
       </section>
     </div>
+    <Gallery/>
     <Tooltips/>
   </main>
 }

@@ -5,7 +5,8 @@ import ./stability { Stability, trace_of }
 import ./vector { Vector }
 import ./wall { Wall }
 
-pub type Period = Int where 2 <= it <= 12
+pub const longest_period = 12
+pub type Period = Int where 2 <= it <= longest_period
 
 // How far a retraced ball may miss each bounce. The plain circle's radius is 1.
 pub const tolerance = 1e-6

@@ -24,13 +24,14 @@ pub fn search(take catalog: Catalog) -> Catalog {
 }
 
 // Adds the path that a cycle of a slightly different wall has turned into, if it's still there.
-pub fn carry_over(edit catalog: Catalog, cycle: Cycle) {
-  phases = settle(catalog.wall, cycle.phases) else return
+pub fn carried_over(take catalog: Catalog, cycle: Cycle) -> Catalog {
+  phases = settle(catalog.wall, cycle.phases) else return catalog
   for index, phase in phases {
-    if (phase - cycle.phases[index]).abs() > longest_step { return }
+    if (phase - cycle.phases[index]).abs() > longest_step { return catalog }
   }
 
   catalog.propose(phases)
+  catalog
 }
 
 // The circle's own closed paths, which every oval has bent copies of.

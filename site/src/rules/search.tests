@@ -76,7 +76,6 @@ test "a nudged ball stays by a stable path, and leaves an unstable one" {
 }
 
 test "a path is carried over to a wall that's nearly the same" {
-  var catalog = Catalog(Shape.egg.wall(), 2)
-  carry_over(edit catalog, found(:ellipse, 2)[1])
+  catalog = carried_over(Catalog(Shape.egg.wall(), 2), found(:ellipse, 2)[1])
   expect catalog.cycles.map(cycle => cycle.length().to_fixed(9)) == ["5.360000000"]
 }

@@ -1,6 +1,7 @@
-// What the person has chosen: the wall and the shot.
+// What the person has chosen: the wall, the shot, and how soon a path has to close.
 import ../rules/bending { Percent, eased }
 import ../rules/bounce { Shot }
+import ../rules/cycle { Period }
 import ../rules/shapes { Shape }
 import ../rules/wall { Wall }
 
@@ -10,6 +11,7 @@ const dissolve_step = 120ms
 pub var design = Shape.pebble.wall()
 pub var bend: Percent = 100
 pub var shot = Shot { position: 0.6, degrees: 38.0 }
+pub var period: Period = 5
 
 pub live wall = eased(@design, @bend)
 
@@ -24,6 +26,8 @@ pub fn set_bend(percent: Percent) {
 }
 
 pub fn aim(shot: Shot) { @shot = shot }
+
+pub fn set_period(period: Period) { @period = period }
 
 // Relaxes the wall into its ellipse, and then slowly brings its bends back.
 pub action dissolve() {

@@ -3,9 +3,11 @@ import ../rules/flight { Flight }
 import ../rules/portrait { chart_point, point_of_shot, test_shots }
 import ../rules/vector { Vector }
 import ../state/chart
+import ../state/closed
 import ../state/drag
 import ../state/play
 import ../state/setup
+import ./chosen { Marks }
 import ./dots { Portrait, ShotDots }
 import ./picture
 import ./plot
@@ -25,6 +27,7 @@ pub view Chart() {
       on.pointerup={drag.release(event.id)}
       on.pointercancel={drag.release(event.id)}
     >
+      if closed.chosen is some(cycle) { <Marks cycle={cycle}/> }
       start = plot.place(point_of_shot(setup.shot))
       <circle class="start" cx={start.x} cy={start.y} r="8"/>
       if play.has_twin { <g class="twin"><LatestBounce flight={play.twin}/></g> }

@@ -1,10 +1,12 @@
 // The billiard table, in layers: the cloth, the ball's trail, and then all that can be grabbed.
 import ../rules/vector { Vector }
 import ../rules/wall { Wall }
+import ../state/closed
 import ../state/drag
 import ../state/play
 import ../state/setup
 import ./ball { Balls, Readouts }
+import ./chosen { Route }
 import ./cue { Cue }
 import ./handles { Handles }
 import ./picture
@@ -35,6 +37,7 @@ pub view Table() {
     >
       <polygon class="wall" points={@outline}/>
       <Ruler wall={setup.wall}/>
+      if closed.chosen is some(cycle) { <Route cycle={cycle}/> }
       <Handles/>
       <Cue/>
       <Balls/>

@@ -1,0 +1,58 @@
+// The closed paths: the list of those that were found, and the one that's chosen.
+import worker
+import ../rules/catalog { Catalog }
+import ../rules/cycle { Cycle, is_same_path }
+import ../rules/search { carried_over, search }
+import ./play
+import ./setup
+
+pub const nudge_degrees = 1.0
+
+// While a search is running, this is still the list for an earlier wall or period.
+pub var found: Catalog? = none
+
+// The chosen path is in a catalog of its own, so that it's retraced whenever the wall moves.
+var pinned = Catalog(setup.wall, setup.period)
+
+pub live chosen: Cycle? = @pinned.cycles.first()
+pub live is_searching = not (@found is some(catalog) and is_current(catalog))
+
+fn is_current(catalog: Catalog) -> Bool {
+  catalog.wall == setup.wall and catalog.period == setup.period
+}
+
+// Each search starts from the chosen path, so that it's never missing from the list.
+task keep_up {
+  loop {
+    await until @is_searching and is_current(@pinned)
+    start = @pinned
+    @found = await worker.run(() => search(start)) else search(start)
+  }
+}
+
+task follow_wall {
+  restart on setup.wall, setup.period
+
+  pin(@chosen)
+}
+
+fn pin(cycle: Cycle?) {
+  empty = Catalog(setup.wall, setup.period)
+  @pinned = if cycle is some(earlier) { carried_over(empty, earlier) } else { empty }
+}
+
+pub fn is_chosen(cycle: Cycle) -> Bool {
+  @chosen is some(chosen) and is_same_path(chosen.points, cycle.points)
+}
+
+pub fn toggle(cycle: Cycle) {
+  pin(if is_chosen(cycle) { none } else { cycle })
+  shoot(0.0)
+}
+
+// Sends the ball along the chosen path, or this many degrees off it.
+pub fn shoot(error: F64) {
+  cycle = @chosen else return
+  setup.aim(cycle.shot.nudged(error))
+  play.restart()
+}
