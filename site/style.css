@@ -30,6 +30,7 @@ main {
 }
 
 .masthead { display: flex; flex-wrap: wrap; align-items: center; gap: 8px 24px }
+.toolbar { display: flex; margin-left: auto }
 h1 { margin: 0; font-size: 1.5rem; font-weight: 500 }
 
 .panels { display: grid; grid-template-columns: repeat(2, minmax(0, 1fr)); gap: 12px }

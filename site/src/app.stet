@@ -1,4 +1,5 @@
 import site
+import widgets/toasts { ToastList }
 import widgets/tooltips { Tooltips }
 import ./views/ball { PathControls, PlayControls }
 import ./views/chart { Chart, Legend }
@@ -7,6 +8,7 @@ import ./views/gallery { Gallery }
 import ./views/handles { BendControls, WallHint }
 import ./views/shape_picker { ShapePicker }
 import ./views/table { Table }
+import ./views/toolbar { Toolbar }
 
 const config = site.Config { base: "./" }
 
@@ -15,6 +17,7 @@ view Page() {
     <header class="masthead">
       <h1>"Billiards in Any Oval"</h1>
       <ShapePicker/>
+      <Toolbar/>
     </header>
     <div class="panels">
       <section class="panel">
@@ -29,6 +32,7 @@ view Page() {
       </section>
     </div>
     <Gallery/>
+    <ToastList/>
     <Tooltips/>
   </main>
 }

@@ -3,6 +3,7 @@
 import ../rules/aim
 import ../rules/bending { Handle, Outcome }
 import ../rules/portrait { shot_at }
+import ../rules/scene { Scene }
 import ../rules/vector { Vector }
 import ../rules/wall { Wall }
 import ./setup
@@ -11,7 +12,7 @@ pub type Grip = ball | arrow | wall(Handle) | chart
 
 // The offset leads from the pointer to the middle of what it holds, so that nothing jumps. Each
 // move bends the wall afresh from how it was at the press, so a handle can be taken back.
-data Hold { grip: Grip, pointer: Int, wall: Wall, offset: Vector = Vector {} }
+data Hold { grip: Grip, pointer: Int, before: Scene, offset: Vector = Vector {} }
 
 var hold: Hold? = none
 
@@ -26,9 +27,9 @@ pub fn press_table(pointer: Int, point: Vector, reach: F64) {
   near = handles().filter(((_, place)) => place.distance_to(point) <= reach)
   if near.min_by(((grip, place)) => place.distance_to(point) + handicap(grip))
       is some((grip, place)) {
-    @hold = Hold { grip, pointer, wall: setup.wall, offset: place - point }
+    @hold = Hold { grip, pointer, before: setup.scene, offset: place - point }
   } else {
-    @hold = Hold { grip: :arrow, pointer, wall: setup.wall }
+    @hold = Hold { grip: :arrow, pointer, before: setup.scene }
     move(pointer, point)
   }
 }
@@ -49,7 +50,7 @@ fn handles() -> List<(Grip, Vector)> {
 
 pub fn press_chart(pointer: Int, point: Vector) {
   if @hold is not none { return }
-  @hold = Hold { grip: :chart, pointer, wall: setup.wall }
+  @hold = Hold { grip: :chart, pointer, before: setup.scene }
   move(pointer, point)
 }
 
@@ -60,7 +61,7 @@ pub fn move(pointer: Int, point: Vector, is_stretch: Bool = false) {
   match held.grip {
     :ball => setup.aim(aim.slid_toward(setup.wall, setup.shot, target))
     :arrow => setup.aim(aim.aimed_at(setup.wall, setup.shot, target))
-    :wall(handle) => move_handle(held.wall, handle, target, is_stretch)
+    :wall(handle) => move_handle(held.before.wall(), handle, target, is_stretch)
     :chart => setup.aim(shot_at(target))
   }
 }
@@ -91,5 +92,16 @@ action report(outcome: Outcome) {
 }
 
 pub fn release(pointer: Int) {
-  if @hold?.pointer == pointer { @hold = none }
+  if @hold?.pointer == pointer { let_go() }
+}
+
+pub fn interrupt(pointer: Int) {
+  if @hold?.pointer == pointer { cancel() }
+}
+
+pub fn let_go() { @hold = none }
+
+// Ends the drag, and puts everything back as it was.
+pub fn cancel() {
+  if @hold.take() is some(held) { setup.restore(held.before) }
 }

@@ -1,42 +1,48 @@
 // What the person has chosen: the wall, the shot, and how soon a path has to close.
+import router
 import ../rules/bending { Percent, eased }
 import ../rules/bounce { Shot }
 import ../rules/cycle { Period }
-import ../rules/shapes { Shape }
+import ../rules/scene { Scene }
 import ../rules/wall { Wall }
 
 const dissolve_step = 120ms
 
-// The wall as it was drawn, and the share of its bends that are in play.
-pub var design = Shape.pebble.wall()
-pub var bend: Percent = 100
-pub var shot = Shot { position: 0.6, degrees: 38.0 }
-pub var period: Period = 5
+pub var scene = Scene.read(router.query("scene") else "") else Scene.opening()
 
+pub live design = @scene.design
+pub live bend = @scene.bend
+pub live shot = @scene.shot
+pub live period = @scene.period
 pub live wall = eased(@design, @bend)
 
+pub fn restore(scene: Scene) {
+  dissolve.stop()
+  @scene = scene
+}
+
 pub fn reshape(wall: Wall) {
-  @design = wall
+  @scene.design = wall
   set_bend(100)
 }
 
 pub fn set_bend(percent: Percent) {
   dissolve.stop()
-  @bend = percent
+  @scene.bend = percent
 }
 
-pub fn aim(shot: Shot) { @shot = shot }
+pub fn aim(shot: Shot) { @scene.shot = shot }
 
-pub fn set_period(period: Period) { @period = period }
+pub fn set_period(period: Period) { @scene.period = period }
 
 // Relaxes the wall into its ellipse, and then slowly brings its bends back.
 pub action dissolve() {
   restart if running
 
-  @bend = 0
+  @scene.bend = 0
   await sleep(1s)
-  while @bend < 100 {
-    @bend += 1
+  while @scene.bend < 100 {
+    @scene.bend += 1
     await sleep(dissolve_step)
   }
 }

@@ -25,7 +25,7 @@ pub view Chart() {
       on.pointerdown={if event.button == 0 { drag.press_chart(event.id, plot.point_under(event)) }}
       on.pointermove={drag.move(event.id, plot.point_under(event))}
       on.pointerup={drag.release(event.id)}
-      on.pointercancel={drag.release(event.id)}
+      on.pointercancel={drag.interrupt(event.id)}
     >
       if closed.chosen is some(cycle) { <Marks cycle={cycle}/> }
       start = plot.place(point_of_shot(setup.shot))

@@ -33,7 +33,7 @@ pub view Table() {
       }
       on.pointermove={drag.move(event.id, picture.point_under(event), is_stretch: event.shift)}
       on.pointerup={drag.release(event.id)}
-      on.pointercancel={drag.release(event.id)}
+      on.pointercancel={drag.interrupt(event.id)}
     >
       <polygon class="wall" points={@outline}/>
       <Ruler wall={setup.wall}/>
