@@ -1,10 +1,13 @@
 import site
+import widgets/shortcuts
 import widgets/toasts { ToastList }
 import widgets/tooltips { Tooltips }
+import ./state/commands
 import ./views/ball { PathControls, PlayControls }
 import ./views/chart { Chart, Legend }
 import ./views/cue { ShotFields }
 import ./views/gallery { Gallery }
+import ./views/guide { Guide }
 import ./views/handles { BendControls, WallHint }
 import ./views/shape_picker { ShapePicker }
 import ./views/table { Table }
@@ -13,7 +16,12 @@ import ./views/toolbar { Toolbar }
 const config = site.Config { base: "./" }
 
 view Page() {
-  <main class="dark">
+  var listener = shortcuts.Listener()
+
+  <main
+    class="dark"
+    on.keydown={if @listener.press(event, commands.all) is some(action) { commands.run(action) }}
+  >
     <header class="masthead">
       <h1>"Billiards in Any Oval"</h1>
       <ShapePicker/>
@@ -32,6 +40,7 @@ view Page() {
       </section>
     </div>
     <Gallery/>
+    if commands.shows_guide { <Guide on.close={commands.show_guide(false)}/> }
     <ToastList/>
     <Tooltips/>
   </main>

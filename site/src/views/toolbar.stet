@@ -1,4 +1,5 @@
 import icons { Icon }
+import ../state/commands
 import ../state/history
 import ../state/link
 
@@ -29,6 +30,9 @@ pub view Toolbar() {
       on.click={link.copy_link()}
     >
       <Icon name={icons.link}/>
+    </button>
+    <button class="ghost" on.click={commands.show_guide(true)}>
+      <Icon name={icons.book_open}/>"Guide"
     </button>
   </div>
 }

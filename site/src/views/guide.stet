@@ -1,0 +1,52 @@
+import widgets/dialog { Dialog }
+import widgets/shortcuts
+import ../state/commands
+
+pub view Guide(on.close) {
+  <Dialog class="guide" aria-label="Guide" on.close={on.close()}>
+    <header>
+      <h2>"How a wall rules a ball"</h2>
+      <button class="small" on.click={on.close()}>"Close"</button>
+    </header>
+    <div class="text">
+      <section><Ideas/></section>
+      <section>
+        <h3>"Things to try"</h3>
+        <Experiments/>
+        <h3>"Keys"</h3>
+        <shortcuts.Sheet commands={commands.all}/>
+      </section>
+    </div>
+  </Dialog>
+}
+
+view Ideas() {
+  <h3>"The table"</h3>
+  <p>
+    "The ball never slows, and leaves the wall at the angle at which it arrived. Drag a white "
+    "handle to bend the wall. It can't be dented, so if you go far, the whole table stretches. "
+    "With Shift held it only stretches, and an ellipse stays an ellipse."
+  </p>
+  <h3>"The chart"</h3>
+  <p>
+    "Each bounce is a dot: how far round the wall it was, and at what angle the ball left. Under "
+    "90° it sets off counterclockwise. Behind your shot are a hundred others. An orderly shot keeps to "
+    "a line or a chain of rings, and a chaotic one sprinkles a whole region. Press anywhere on "
+    "the chart to take that shot."
+  </p>
+  <h3>"Closed paths"</h3>
+  <p>
+    "A path is listed once a ball has been sent round it and has met every bounce to within a "
+    "millionth of the circle's radius. It's listed once, wherever it starts and whichever way it "
+    "runs. It's stable if the trace of its lap's derivative is between −2 and 2, unstable outside "
+    "that, and neutral on the borderline. The search may miss some paths, mostly long ones."
+  </p>
+}
+
+view Experiments() {
+  <ul>
+    <li>"Choose the ellipse, and move one handle just a little."</li>
+    <li>"Switch on the twin, and shoot from a ring and then from the scatter."</li>
+    <li>"Choose a stable path, and bend the wall until it turns unstable."</li>
+  </ul>
+}
