@@ -2,6 +2,7 @@
 // a phase portrait.
 import math { pi }
 import ./bounce { Bounce, Shot }
+import ./frame { Frame }
 import ./scatter { scattered }
 import ./stability { Sensitivity }
 import ./vector { Vector }
@@ -10,7 +11,7 @@ import ./wall { Wall }
 pub const test_shots = 100
 const enough_of_chaos = 400
 
-// The bounces of one test shot, as points of the chart.
+// The bounces of one test shot that are in the frame, as points of the chart.
 pub data Orbit { points: List<Vector>, is_chaotic: Bool }
 
 // The chart is a unit square, with the position across it and the angle up it.
@@ -22,14 +23,19 @@ pub fn point_of_shot(shot: Shot) -> Vector { Vector { x: shot.position, y: shot.
 
 pub fn shot_at(point: Vector) -> Shot { Shot.near(point.x, point.y * 180.0) }
 
-pub fn survey(wall: Wall, bounces: Size) -> List<Orbit> {
-  List.filled_by(test_shots, index => follow(wall, shot_at(scattered(index)), bounces))
+// The test shots are spread evenly over the frame.
+pub fn survey(wall: Wall, frame: Frame, bounces: Size) -> List<Orbit> {
+  List.filled_by(
+    test_shots,
+    index => follow(wall, frame, shot_at(frame.point_at(scattered(index))), bounces),
+  )
 }
 
-fn follow(wall: Wall, shot: Shot, bounces: Size) -> Orbit {
+fn follow(wall: Wall, frame: Frame, shot: Shot, bounces: Size) -> Orbit {
   var bounce = shot.start(wall), sensitivity = Sensitivity(), points = List<Vector>()
   for _ in 0..bounces {
-    points.push(chart_point(wall, bounce))
+    point = chart_point(wall, bounce)
+    if frame.shares_of(point) is not none { points.push(point) }
     next = bounce.next(wall)
     sensitivity.follow(bounce, next)
     bounce = next

@@ -8,6 +8,8 @@ text.angle { text-anchor: end }
 .latest { fill: none; stroke: white; stroke-width: 2.5; pointer-events: none }
 .twin .latest { stroke: var(--twin); r: 13px }
 
+.zoom { position: absolute; right: 3%; bottom: 10.5% }
+
 .legend { display: flex; gap: 14px; margin: 0 0 0 auto; padding: 0; list-style: none }
 .legend li { margin: 0; color: var(--muted-foreground); font-variant-numeric: tabular-nums; white-space: nowrap }
 .legend li::before { content: ""; display: inline-block; width: 8px; height: 8px; margin-right: 6px; border-radius: 50% }

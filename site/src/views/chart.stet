@@ -1,5 +1,7 @@
 // The chart of each bounce's position against its angle.
+import extra/zoomable/buttons { Buttons }
 import ../rules/flight { Flight }
+import ../rules/frame { closest_zoom }
 import ../rules/portrait { chart_point, point_of_shot, test_shots }
 import ../rules/vector { Vector }
 import ../state/chart
@@ -15,29 +17,44 @@ import ./plot
 pub view Chart() {
   <div class="stage">
     <svg viewBox="0 0 {picture.width} {picture.height}" aria-hidden="true"><Axes/></svg>
-    <Portrait orbits={chart.orbits}/>
-    <ShotDots points={play.path.map(bounce => chart_point(setup.wall, bounce))}/>
+    <Portrait frame={chart.frame} orbits={chart.orbits}/>
+    <ShotDots
+      frame={chart.frame}
+      points={play.path.map(bounce => chart_point(setup.wall, bounce))}
+    />
     <svg
       id="chart"
       viewBox="0 0 {picture.width} {picture.height}"
       role="img"
       aria-label="Each bounce's position against its angle"
-      on.pointerdown={if event.button == 0 { drag.press_chart(event.id, plot.point_under(event)) }}
-      on.pointermove={drag.move(event.id, plot.point_under(event))}
+      on.pointerdown={
+        if event.button == 0 {
+          drag.press_chart(event.id, plot.point_under(chart.frame, event))
+        }
+      }
+      on.pointermove={drag.move(event.id, plot.point_under(chart.frame, event))}
       on.pointerup={drag.release(event.id)}
       on.pointercancel={drag.interrupt(event.id)}
     >
       if closed.chosen is some(cycle) { <Marks cycle={cycle}/> }
-      start = plot.place(point_of_shot(setup.shot))
-      <circle class="start" cx={start.x} cy={start.y} r="8"/>
+      if plot.place(chart.frame, point_of_shot(setup.shot)) is some(start) {
+        <circle class="start" cx={start.x} cy={start.y} r="8"/>
+      }
       if play.has_twin { <g class="twin"><LatestBounce flight={play.twin}/></g> }
       <LatestBounce flight={play.flight}/>
     </svg>
+    <div class="zoom">
+      <Buttons
+        can_zoom_in={chart.frame.zoom < closest_zoom}
+        can_zoom_out={chart.frame.zoom > 1.0}
+        on.zoom={chart.zoom_by(value)}
+      />
+    </div>
   </div>
 }
 
 view LatestBounce(flight: Flight) {
-  at = plot.place(chart_point(setup.wall, flight.bounce_at_hand()))
+  at = plot.place(chart.frame, chart_point(setup.wall, flight.bounce_at_hand())) else return
 
   <circle class="latest" cx={at.x} cy={at.y} r="9"/>
 }
@@ -47,13 +64,15 @@ view Axes() {
 
   <rect class="paper" x={plot.left} y={plot.top} width={plot.width} height={plot.height}/>
   for step in 0..=4 {
-    at = plot.place(Vector { x: F64(step) / 4.0, y: F64(step) / 4.0 })
+    shares = Vector { x: F64(step), y: F64(step) } / 4.0
+    (at, point) = (plot.place_of_shares(shares), chart.frame.point_at(shares))
+    places = if chart.frame.zoom > 2.0 { 1 } else { 0 }
     <path class="tick" d="M {at.x} {bottom} v 6 M {plot.left} {at.y} h -6"/>
-    <text class="position" x={at.x} y={bottom + 18.0}>"{step * 25}%"</text>
-    <text class="angle" x={plot.left - 10.0} y={at.y}>"{step * 45}°"</text>
+    <text class="position" x={at.x} y={bottom + 18.0}>"{(point.x * 100.0).to_fixed(places)}%"</text>
+    <text class="angle" x={plot.left - 10.0} y={at.y}>"{(point.y * 180.0).to_fixed(places)}°"</text>
   }
   <text x={plot.left + plot.width / 2.0} y={bottom + 41.0}>"position along the wall"</text>
-  <text transform="translate(16 {plot.top + plot.height / 2.0}) rotate(-90)">
+  <text transform="translate(11 {plot.top + plot.height / 2.0}) rotate(-90)">
     "angle to the wall"
   </text>
 }

@@ -1,5 +1,5 @@
 import test_tabs { css, open_tab, wait }
-import ../helpers { color_in }
+import ../helpers { center_of, color_in, drag, shot_of }
 
 with test_tabs
 
@@ -22,4 +22,18 @@ test "in a circle, the shot's dots lie on the level line of its angle" {
     expect color_in(tab, "#shot-dots", 66.0 + 690.0 * position, 464.0 - 2.5 * 38.0).a == 255
     expect color_in(tab, "#shot-dots", 66.0 + 690.0 * position, 14.0 + 2.5 * 38.0).a == 0
   }
+}
+
+test "zooming in centers on the shot, and the axes, the dots and a press all follow" {
+  tab = open_tab("/?scene=circle~100~0.3~60~3")
+  tab.click("Zoom in")
+  tab.click("Zoom in")
+  expect tab.texts(css(".position")) == ["17.5%", "23.8%", "30.0%", "36.3%", "42.5%"]
+  expect tab.texts(css(".angle")) == ["37.5°", "48.8°", "60.0°", "71.3°", "82.5°"]
+  expect center_of(tab, css("#chart .start")) == (411, 239)
+  expect color_in(tab, "#shot-dots", 411.0, 239.0).a == 255
+  drag(tab, "#chart", (135.0, 139.0), (135.0, 139.0))
+  expect shot_of(tab) == (20.0, 70.0)
+  for _ in 0..2 { tab.click("Zoom out") }
+  expect tab.texts(css(".angle")) == ["0°", "45°", "90°", "135°", "180°"]
 }

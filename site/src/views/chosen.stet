@@ -2,6 +2,7 @@
 import ../rules/cycle { Cycle }
 import ../rules/portrait { chart_point }
 import ../rules/vector { Vector }
+import ../state/chart
 import ../state/setup
 import ./picture
 import ./plot
@@ -21,12 +22,14 @@ pub view Marks(cycle: Cycle) {
     for step, bounce in cycle.shot.start(setup.wall).path(setup.wall, cycle.points.size - 1)
         key step {
       point = chart_point(setup.wall, bounce)
-      <Mark at={plot.place(point)}/>
-      <Mark at={plot.place(Vector { x: point.x, y: 1.0 - point.y })}/>
+      <Mark point={point}/>
+      <Mark point={Vector { x: point.x, y: 1.0 - point.y }}/>
     }
   </g>
 }
 
-view Mark(at: Vector) {
+view Mark(point: Vector) {
+  at = plot.place(chart.frame, point) else return
+
   <path class="mark" d="M {at.x.to_fixed(0)} {at.y.to_fixed(0)} m 0 -8 l 8 8 l -8 8 l -8 -8 z"/>
 }

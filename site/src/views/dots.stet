@@ -1,20 +1,21 @@
 // The chart's two canvases: the test shots' dots, and those of the person's own shot over them.
 import browser
+import ../rules/frame { Frame }
 import ../rules/portrait { Orbit }
 import ../rules/scatter { scattered }
 import ../rules/vector { Vector }
 import ./canvas
 import ./plot
 
-pub view Portrait(orbits: List<Orbit>) {
+pub view Portrait(frame: Frame, orbits: List<Orbit>) {
   task paint {
-    restart on orbits
+    restart on frame, orbits
 
     await next_draw()
     pen = canvas.fresh_pen(document.element("canvas#portrait")) else return
     for index, orbit in orbits {
       pen.fill_style = color_of(orbit, index)
-      draw_dots(pen, orbit.points, 1.1)
+      draw_dots(pen, frame, orbit.points, 1.1)
     }
   }
 
@@ -26,14 +27,14 @@ pub view Portrait(orbits: List<Orbit>) {
   ></canvas>
 }
 
-pub view ShotDots(points: List<Vector>) {
+pub view ShotDots(frame: Frame, points: List<Vector>) {
   task paint {
-    restart on points
+    restart on frame, points
 
     await next_draw()
     pen = canvas.fresh_pen(document.element("canvas#shot-dots")) else return
     pen.fill_style = canvas.ball_color
-    draw_dots(pen, points, if points.size < 100 { 4.5 } else { 2.8 })
+    draw_dots(pen, frame, points, if points.size < 100 { 4.5 } else { 2.8 })
   }
 
   <canvas
@@ -50,9 +51,9 @@ fn color_of(orbit: Orbit, index: Int) -> Text {
   "hsl({150.0 + 105.0 * scattered(7 * index).x} 75% 66% / 0.85)"
 }
 
-fn draw_dots(pen: CanvasRenderingContext2D, points: [Vector], size: F64) {
+fn draw_dots(pen: CanvasRenderingContext2D, frame: Frame, points: [Vector], size: F64) {
   for point in points {
-    at = plot.place(point)
+    at = plot.place(frame, point) else continue
     pen.fill_rect(at.x - size / 2.0, at.y - size / 2.0, size, size)
   }
 }

@@ -32,7 +32,7 @@ view Ideas() {
     "Each bounce is a dot: how far round the wall it was, and at what angle the ball left. Under "
     "90° it sets off counterclockwise. Behind your shot are a hundred others. An orderly shot keeps to "
     "a line or a chain of rings, and a chaotic one sprinkles a whole region. Press anywhere on "
-    "the chart to take that shot."
+    "the chart to take that shot, and zoom in on it to find smaller rings."
   </p>
   <h3>"Closed paths"</h3>
   <p>
