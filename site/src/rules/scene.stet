@@ -10,12 +10,13 @@ import ./wall { Wall }
 // `design` is the wall as it was drawn, and `bend` is the share of its bends that are in play.
 pub data Scene { design: Wall, bend: Percent, shot: Shot, period: Period }
 
+// This table has large rings in a sea of chaos, and the shot is on one of the rings.
 pub fn Scene.opening() -> Scene {
   Scene {
-    design: Shape.pebble.wall(),
+    design: Shape.cushion.wall(),
     bend: 100,
-    shot: Shot { position: 0.6, degrees: 38.0 },
-    period: 5,
+    shot: Shot { position: 0.555, degrees: 45.0 },
+    period: 4,
   }
 }
 

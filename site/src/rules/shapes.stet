@@ -22,12 +22,9 @@ fn Shape.point_at(self, phase: F64) -> Vector {
     :circle => wheel(1.0, phase)
     :ellipse => wheel(1.25, phase) + wheel(0.25, -phase)
     :egg => wheel(1.2, phase) + wheel(0.14, -phase) + wheel(0.032, -2.0 * phase)
-    :pebble => wheel(1.16, phase)
-      + wheel(0.09, -phase)
-      + wheel(0.028, 1.0 - 2.0 * phase)
-      + wheel(0.013, -3.0 * phase)
+    :pebble => wheel(1.13, phase) + wheel(0.03, -phase) + wheel(0.05, 0.7 - 2.0 * phase)
     :plectrum => wheel(1.04, phase) + wheel(0.1, -2.0 * phase)
-    :cushion => wheel(1.12, phase) - wheel(0.06, -3.0 * phase)
+    :cushion => wheel(1.14, phase) - wheel(0.045, -3.0 * phase)
     :stadium => Vector { x: 1.6 * phase.cos(), y: 1.02 * phase.sin() + 0.1 * (3.0 * phase).sin() }
   }
 }

@@ -36,7 +36,7 @@ task follow_wall {
   pin(@chosen)
 }
 
-fn pin(cycle: Cycle?) {
+fn pin(cycle: read Cycle?) {
   empty = Catalog(setup.wall, setup.period)
   @pinned = if cycle is some(earlier) { carried_over(empty, earlier) } else { empty }
 }

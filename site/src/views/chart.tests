@@ -14,8 +14,7 @@ test "the chart counts no chaos in an ellipse, and plenty in a stadium" {
 }
 
 test "in a circle, the shot's dots lie on the level line of its angle" {
-  tab = open_tab("/")
-  tab.click("Circle")
+  tab = open_tab("/?scene=circle~100~0.6~38~3")
 
   // The shot is at 60% and 38 degrees, so each bounce is 76 degrees further round.
   for position in [0.6, 0.6 + 76.0 / 360.0, 0.6 + 152.0 / 360.0 - 1.0] {

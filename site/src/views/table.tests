@@ -13,8 +13,7 @@ test "choosing a shape draws its wall" {
 }
 
 test "in a circle, the trail leaves the middle clear" {
-  tab = open_tab("/")
-  tab.click("Circle")
+  tab = open_tab("/?scene=circle~100~0.6~38~3")
   expect color_in(tab, "#trail", 390.0, 260.0).a == 0
   expect color_in(tab, "#trail", 390.0, 100.0).a > 0
 }

@@ -73,7 +73,7 @@ test "a copied link has the very latest change" {
 test "a damaged link says so, and opens the usual table" {
   tab = open_tab("/?scene=circle~100")
   expect tab.is_visible("That link is damaged, so this is the usual table.")
-  expect tab.texts(css(".shapes [aria-pressed=true]")) == ["Pebble"]
+  expect tab.texts(css(".shapes [aria-pressed=true]")) == ["Cushion"]
 }
 
 test "the address stays plain until something is changed" {
