@@ -4,7 +4,7 @@ import widgets/toasts { ToastList }
 import widgets/tooltips { Tooltips }
 import ./state/commands
 import ./views/ball { PathControls, PlayControls }
-import ./views/chart { Chart, Legend }
+import ./views/chart { Chart, Legend, ZoomButtons }
 import ./views/cue { ShotFields }
 import ./views/gallery { Gallery }
 import ./views/guide { Guide }
@@ -34,7 +34,7 @@ view Page() {
         <footer><PlayControls/><BendControls/></footer>
       </section>
       <section class="panel">
-        <header><h2>"Every bounce"</h2><Legend/></header>
+        <header><h2>"Every bounce"</h2><Legend/><ZoomButtons/></header>
         <Chart/>
         <footer><ShotFields/><PathControls/></footer>
       </section>

@@ -1,5 +1,5 @@
 import test_tabs { css, open_tab }
-import ./helpers { handle_at }
+import ./helpers { drag, handle_at }
 
 test "the page has its title" with test_tabs {
   tab = open_tab("/")
@@ -47,4 +47,22 @@ test "the guide opens and closes" with test_tabs {
   expect tab.is_visible("Things to try")
   tab.press("escape")
   expect not tab.is_visible("Things to try")
+}
+
+test "the page fits, and the table stays still when its hint changes" with test_tabs {
+  tab = open_tab("/?scene=circle~100~0.3~60~3")
+  tab.resize(each(360, 900, 1180, 1280), 800)
+  expect not tab.overflows_horizontally(css("html"))
+  expect not tab.bounding_box("Bend").overlaps(tab.bounding_box("Order to chaos"))
+  before = tab.bounding_box(css("#table"))
+  drag(tab, "#table", (590.0, 260.0), (20.0, 260.0))
+  expect tab.is_visible("The wall can't go any further that way.")
+  expect tab.bounding_box(css("#table")) == before
+}
+
+test "nothing breaks under random use" with test_tabs {
+  set_time_limit(120s)
+  tab = open_tab("/")
+  tab.set_frame_rate(4)
+  tab.run_random_steps(40)
 }

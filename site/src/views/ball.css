@@ -26,3 +26,8 @@
 .gap strong { color: var(--twin) }
 .readout .chaotic { color: var(--chaos) }
 .readout .orderly { color: var(--order) }
+
+/* A small table has no room in its corners. */
+@container (width < 560px) {
+  .readout { position: static; display: flex; align-items: baseline; gap: 8px; padding: 1px 14px }
+}

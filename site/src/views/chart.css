@@ -8,11 +8,17 @@ text.angle { text-anchor: end }
 .latest { fill: none; stroke: white; stroke-width: 2.5; pointer-events: none }
 .twin .latest { stroke: var(--twin); r: 13px }
 
-.zoom { position: absolute; right: 3%; bottom: 10.5% }
+.zoom > :global(*) { position: static }
+.zoom :global(button) { width: 1.7rem; min-width: 0; height: 1.7rem; min-height: 0; padding: 0 }
 
-.legend { display: flex; gap: 14px; margin: 0 0 0 auto; padding: 0; list-style: none }
+.legend { display: flex; flex: 1; flex-wrap: wrap; gap: 0 14px; margin: 0; padding: 0; list-style: none }
 .legend li { margin: 0; color: var(--muted-foreground); font-variant-numeric: tabular-nums; white-space: nowrap }
 .legend li::before { content: ""; display: inline-block; width: 8px; height: 8px; margin-right: 6px; border-radius: 50% }
 .own::before { background: var(--ball) }
 .orderly::before { background: linear-gradient(90deg, #67e9a8, #8867e9) }
 .chaotic::before { background: var(--chaos) }
+
+@container (width < 560px) {
+  .legend { order: 1; flex-basis: 100% }
+  .zoom { margin-left: auto }
+}

@@ -43,13 +43,6 @@ pub view Chart() {
       if play.has_twin { <g class="twin"><LatestBounce flight={play.twin}/></g> }
       <LatestBounce flight={play.flight}/>
     </svg>
-    <div class="zoom">
-      <Buttons
-        can_zoom_in={chart.frame.zoom < closest_zoom}
-        can_zoom_out={chart.frame.zoom > 1.0}
-        on.zoom={chart.zoom_by(value)}
-      />
-    </div>
   </div>
 }
 
@@ -85,4 +78,14 @@ pub view Legend() {
       <li class="chaotic">"{chart.chaotic_count} chaotic"</li>
     }
   </ul>
+}
+
+pub view ZoomButtons() {
+  <div class="zoom">
+    <Buttons
+      can_zoom_in={chart.frame.zoom < closest_zoom}
+      can_zoom_out={chart.frame.zoom > 1.0}
+      on.zoom={chart.zoom_by(value)}
+    />
+  </div>
 }

@@ -47,5 +47,13 @@ dd { margin: 0; font-variant-numeric: tabular-nums }
 @media (width < 860px) {
   .body { grid-template-columns: minmax(0, 1fr) }
   .summary { margin: 0 }
-  .periods .segmented { flex-wrap: wrap }
+}
+
+@media (width < 560px) {
+  .periods .segmented { order: 1; width: 100% }
+  .periods { display: contents }
+  .periods span { display: none }
+  .periods button { flex: 1; min-width: 0 }
+  .summary { order: 2 }
+  h2::after { content: ", by number of bounces" }
 }

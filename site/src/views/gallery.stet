@@ -29,7 +29,7 @@ pub view Gallery() {
 
 view PeriodPicker() {
   <div class="periods">
-    "after"
+    <span>"after"</span>
     <div class="segmented" role="group" aria-label="Bounces before the path closes">
       for period in 2..=longest_period {
         <button
@@ -42,7 +42,7 @@ view PeriodPicker() {
         </button>
       }
     </div>
-    "bounces"
+    <span>"bounces"</span>
   </div>
 }
 

@@ -4,3 +4,10 @@
 
 .amount { width: 2.6em; color: var(--foreground); font-variant-numeric: tabular-nums }
 .dissolve { min-width: 10em }
+
+/* The hint changes during a drag, so its height mustn't, or the table would move under the hand. */
+.hint { margin: 0; color: var(--muted-foreground) }
+
+@container (width < 560px) {
+  .hint { flex-basis: 100%; height: 2lh }
+}

@@ -1,3 +1,5 @@
+.table { position: relative }
+
 .cloth { fill: var(--cloth); filter: drop-shadow(0 6px 28px #1fbf9a22) }
 .wall { fill: none; stroke: var(--wall); stroke-width: 3; stroke-linejoin: round }
 

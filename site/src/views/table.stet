@@ -13,6 +13,10 @@ import ./picture
 import ./trail { Trail }
 
 pub view Table() {
+  <div class="table"><Stage/><Readouts/></div>
+}
+
+view Stage() {
   live outline = picture.outline(setup.wall, 240)
 
   <div class="stage">
@@ -42,7 +46,6 @@ pub view Table() {
       <Cue/>
       <Balls/>
     </svg>
-    <Readouts/>
   </div>
 }
 

@@ -31,8 +31,8 @@ pub view Toolbar() {
     >
       <Icon name={icons.link}/>
     </button>
-    <button class="ghost" on.click={commands.show_guide(true)}>
-      <Icon name={icons.book_open}/>"Guide"
+    <button class="ghost" aria-label="Guide" on.click={commands.show_guide(true)}>
+      <Icon name={icons.book_open}/><span class="wide-only">"Guide"</span>
     </button>
   </div>
 }
