@@ -2,6 +2,7 @@
 // billiard path just when sliding any of its corners leaves its length unchanged, to first order.
 // Nothing here is trusted, since the catalog retraces each path before listing it.
 import math { tau }
+import random
 import ./bounce { Shot }
 import ./catalog { Catalog }
 import ./cycle { Cycle, Period }
@@ -10,17 +11,27 @@ import ./scatter { scattered }
 import ./wall { Wall }
 
 const stars_for_each_turn = 16
-const shots_for_each_bounce = 60
+const open_path_count = 900
+const most_paths_to_shake = 40
+const shakes_for_each_path = 24
 const most_steps = 40
 const longest_step = 0.3
 
 // Adds all the paths that can be found.
 pub fn search(take catalog: Catalog) -> Catalog {
-  for guess in stars(catalog.period) + open_paths(catalog.wall, catalog.period) {
-    if settle(catalog.wall, guess) is some(phases) { catalog.propose(phases) }
+  try_each(edit catalog, stars(catalog.period))
+  try_each(edit catalog, open_paths(catalog.wall, catalog.period))
+  for index in 0..min(catalog.cycles.size, most_paths_to_shake) {
+    try_each(edit catalog, shaken(catalog.cycles[index].phases))
   }
 
   catalog
+}
+
+fn try_each(edit catalog: Catalog, guesses: [List<F64>]) {
+  for guess in guesses {
+    if settle(catalog.wall, guess) is some(phases) { catalog.propose(phases) }
+  }
 }
 
 // Adds the path that a cycle of a slightly different wall has turned into, if it's still there.
@@ -50,11 +61,21 @@ fn stars(period: Period) -> List<List<F64>> {
 // Real shots, which lead to the paths that a circle doesn't have. Those that go clockwise would
 // only find the same paths backward.
 fn open_paths(wall: Wall, period: Period) -> List<List<F64>> {
-  List.filled_by(shots_for_each_bounce * period, index => {
+  List.filled_by(open_path_count, index => {
     place = scattered(index)
     start = Shot.near(place.x, place.y.acos().to_degrees()).start(wall)
     start.path(wall, period - 1).map(bounce => bounce.phase)
   })
+}
+
+// New paths are born by splitting off from old ones, so they often lie close beside them.
+fn shaken(phases: [F64]) -> List<List<F64>> {
+  var noise = random.new(1), guesses = List<List<F64>>()
+  for _ in 0..shakes_for_each_path {
+    guesses.push(phases.map(phase => phase + longest_step * (2.0 * noise.float() - 1.0)))
+  }
+
+  guesses
 }
 
 // Slides a polygon's corners by Newton's method, until its length has no slope left.

@@ -1,6 +1,8 @@
 import math { pi }
 import ./bounce { Bounce }
+import ./curve { handles_along }
 import ./shapes { Shape }
+import ./vector { Vector }
 
 fn found(shape: Shape, period: Period) -> List<Cycle> {
   catalog = search(Catalog(shape.wall(), period))
@@ -78,4 +80,16 @@ test "a nudged ball stays by a stable path, and leaves an unstable one" {
 test "a path is carried over to a wall that's nearly the same" {
   catalog = carried_over(Catalog(Shape.egg.wall(), 2), found(:ellipse, 2)[1])
   expect catalog.cycles.map(cycle => cycle.length().to_fixed(9)) == ["5.360000000"]
+}
+
+// Paths that go round once are born in pairs, and one of each pair has a trace over 2. This table
+// has just split its diamond into nine.
+test "paths that lie close together are all found" {
+  handles = handles_along(
+    phase => Vector { x: 1.14 }.turned(phase) - Vector { x: 0.045 }.turned(-3.0 * phase)
+  )
+  wall = Wall.through(handles) else panic("it's a cushion")
+  cycles = search(Catalog(wall, 4)).cycles.filter(cycle => cycle.turns() == 1)
+  expect cycles.count(cycle => cycle.trace < 2.0) == 5
+  expect cycles.count(cycle => cycle.trace > 2.0) == 5
 }
