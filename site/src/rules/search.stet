@@ -81,16 +81,33 @@ fn shaken(phases: [F64]) -> List<List<F64>> {
 // Slides a polygon's corners by Newton's method, until its length has no slope left.
 fn settle(wall: Wall, guess: [F64]) -> List<F64>? {
   var phases: List<F64> = guess
-  for _ in 0..most_steps {
-    Slopes { first, second } = try slopes_of_length(wall, phases)
-    steepest = largest(first)
-    if steepest < 1e-13 { return phases }
-    step = try damped(second, phases.size, steepest / 2.0).solve(first)
-    scale = min(1.0, longest_step / largest(step))
-    for index, amount in step { phases[index] -= scale * amount }
+  for count in 0..most_steps {
+    slopes = try slopes_of_length(wall, phases)
+    if slopes.is_level() {
+      return if count == 0 { phases } else { polished(wall, phases) else phases }
+    }
+
+    phases = try stepped(phases, slopes)
   }
 
   none
+}
+
+// On a table that's nearly round, the slope is tiny even some way from the true path. Two more
+// steps close that gap, so that two answers for one path aren't taken for two paths.
+fn polished(wall: Wall, settled: [F64]) -> List<F64>? {
+  var phases: List<F64> = settled
+  for _ in 0..2 {
+    phases = try stepped(phases, try slopes_of_length(wall, phases))
+  }
+
+  if (try slopes_of_length(wall, phases)).is_level() { phases } else { none }
+}
+
+fn stepped(phases: [F64], slopes: Slopes) -> List<F64>? {
+  step = try damped(slopes.second, phases.size, largest(slopes.first) / 2.0).solve(slopes.first)
+  scale = min(1.0, longest_step / largest(step))
+  List.filled_by(phases.size, index => phases[index] - scale * step[index])
 }
 
 // Along a family of equal paths the matrix is singular, and this keeps the step finite there.
@@ -107,6 +124,8 @@ fn largest(values: [F64]) -> F64 {
 
 // The first and second derivatives of a polygon's length, by the phases of its corners.
 data Slopes { first: List<F64>, second: Matrix }
+
+fn Slopes.is_level(self) -> Bool { largest(@first) < 1e-13 }
 
 // It's none if two corners have run together.
 fn slopes_of_length(wall: Wall, phases: [F64]) -> Slopes? {

@@ -1,4 +1,5 @@
 import math { pi }
+import ./bending { eased }
 import ./bounce { Bounce }
 import ./curve { handles_along }
 import ./shapes { Shape }
@@ -92,4 +93,17 @@ test "paths that lie close together are all found" {
   cycles = search(Catalog(wall, 4)).cycles.filter(cycle => cycle.turns() == 1)
   expect cycles.count(cycle => cycle.trace < 2.0) == 5
   expect cycles.count(cycle => cycle.trace > 2.0) == 5
+}
+
+// On a table that's nearly round, a polygon's length hardly changes as it slides, so rough answers
+// for one path can be some way apart. This table used to list two of its paths three times.
+test "a nearly round table lists no path twice" {
+  cycles = search(Catalog(eased(Shape.plectrum.wall(), 2), 12)).cycles
+  for later, one in cycles {
+    for other in cycles[..later].filter(earlier => earlier.turns() == one.turns()) {
+      expect one.points.any(point => other.points.all(near => near.distance_to(point) > 0.01))
+    }
+  }
+
+  expect cycles.any(cycle => cycle.stability() == :stable)
 }
