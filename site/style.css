@@ -67,7 +67,7 @@ label.inline {
   .stage { font-size: 19px }
 }
 
-@media (width < 1160px) {
+@media (width < 1200px) {
   .masthead .shapes { order: 1; flex-basis: 100% }
 }
 

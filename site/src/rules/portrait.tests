@@ -13,10 +13,10 @@ test "a circle's orbits are level lines" {
   }
 }
 
-test "a circle and an ellipse have no chaos, and a stadium has little else" {
+test "a circle and an ellipse have no chaos, and a racetrack has little else" {
   expect chaotic_shots(:circle) == 0
   expect chaotic_shots(:ellipse) == 0
-  expect chaotic_shots(:stadium) > 60
+  expect chaotic_shots(:racetrack) > 60
 }
 
 test "a shot's first bounce is plotted where the shot is" {

@@ -70,7 +70,7 @@ fn furthest_stray(wall: Wall, cycle: Cycle) -> F64 {
 }
 
 test "a nudged ball stays by a stable path, and leaves an unstable one" {
-  shape = each(Shape.pebble, Shape.plectrum, Shape.stadium)
+  shape = each(Shape.pebble, Shape.plectrum, Shape.racetrack)
   cycles = found(shape, Period(each(2..=4)))
   expect cycles.size >= 2
   for cycle in cycles {

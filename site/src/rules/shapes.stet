@@ -10,7 +10,7 @@ pub table Shape | label: Str {
   pebble        | "Pebble"
   plectrum      | "Plectrum"
   cushion       | "Cushion"
-  stadium       | "Stadium"
+  racetrack     | "Racetrack"
 }
 
 pub fn Shape.wall(self) -> Wall {
@@ -25,7 +25,7 @@ fn Shape.point_at(self, phase: F64) -> Vector {
     :pebble => wheel(1.13, phase) + wheel(0.03, -phase) + wheel(0.05, 0.7 - 2.0 * phase)
     :plectrum => wheel(1.04, phase) + wheel(0.1, -2.0 * phase)
     :cushion => wheel(1.14, phase) - wheel(0.038, -3.0 * phase)
-    :stadium => Vector { x: 1.6 * phase.cos(), y: 1.02 * phase.sin() + 0.1 * (3.0 * phase).sin() }
+    :racetrack => Vector { x: 1.6 * phase.cos(), y: 1.02 * phase.sin() + 0.1 * (3.0 * phase).sin() }
   }
 }
 

@@ -28,9 +28,9 @@ test "a slip is carried as two real shots drift apart" (shape: Shape, place: u8,
   expect slip.angle.is_near((beside.angle() - to.angle()) / 1e-8, 1e-3)
 }
 
-test "a shot in an ellipse is orderly, and one across a stadium is chaotic" {
+test "a shot in an ellipse is orderly, and one across a racetrack is chaotic" {
   expect not Sensitivity.along(path_of(:ellipse, 0.1, 50.0, 1000)).is_chaotic()
-  expect Sensitivity.along(path_of(:stadium, 0.1, 70.0, 1000)).is_chaotic()
+  expect Sensitivity.along(path_of(:racetrack, 0.1, 70.0, 1000)).is_chaotic()
 }
 
 test "an error on an ellipse's long axis doubles as its trace says" {

@@ -80,7 +80,7 @@ test "the twin stays close in an orderly table, and is lost in a chaotic one" {
   tab.click("Egg")
   type_shot(tab, "10", "8")
   expect tab.is_visible("Looks orderly") and 0.0 < gap_after_30_bounces(tab) < 0.02
-  tab.click("Stadium")
+  tab.click("Racetrack")
   type_shot(tab, "10", "70")
   expect tab.is_visible("Looks chaotic") and gap_after_30_bounces(tab) > 0.2
 }

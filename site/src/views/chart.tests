@@ -3,12 +3,12 @@ import ../helpers { center_of, color_in, drag, shot_of }
 
 with test_tabs
 
-test "the chart counts no chaos in an ellipse, and plenty in a stadium" {
+test "the chart counts no chaos in an ellipse, and plenty in a racetrack" {
   tab = open_tab("/")
   tab.click("Ellipse")
   wait(1s)
   expect tab.texts(css(".legend li")) == ["your shot", "100 orderly shots", "0 chaotic"]
-  tab.click("Stadium")
+  tab.click("Racetrack")
   wait(1s)
   expect (tab.texts(css(".legend .chaotic"))[0].cut(' ').0.to_int() else 0) > 60
 }

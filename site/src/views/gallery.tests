@@ -87,14 +87,14 @@ test "the chosen path and the list follow the wall" {
 
 test "after a flurry of changes, the list is the last one's" {
   tab = open_tab("/")
-  for label in ["Stadium", "4 bounces", "Egg", "3 bounces", "Circle"] { tab.click(label) }
+  for label in ["Racetrack", "4 bounces", "Egg", "3 bounces", "Circle"] { tab.click(label) }
   wait(100ms)
   expect tab.texts(css(".path")) == ["Neutral length 5.196"]
   expect tab.attribute(css(".gallery"), "aria-busy") != "true"
 }
 
 test "a long list is cut short until it's asked for" {
-  tab = open_paths("Stadium", 7)
+  tab = open_paths("Racetrack", 7)
   total = tab.texts(css(".summary"))[0].cut(' ').0.to_int() else 0
   expect tab.count(css(".path")) == 24
   tab.click("Show all {total}")
