@@ -138,3 +138,11 @@ fn matches_backward(one: [Vector], other: [Vector], start: Size) -> Bool {
 fn is_same_place(one: Vector, other: Vector) -> Bool {
   (one.x - other.x).abs() <= same_place and (one.y - other.y).abs() <= same_place
 }
+
+// The harm to avoid: a copy of a path that only starts from another bounce is taken for a new one.
+pub proof fn a_restarted_path_is_the_same(path: [Vector], restarted: [Vector], start: Size) {
+  require restarted.size == path.size and start < path.size
+  require every step in 0..path.size { restarted[(start + step) % path.size] == path[step] }
+  require every point in path { point.x.abs() <= 10.0 and point.y.abs() <= 10.0 }
+  claim is_same_path(path, restarted)
+}
