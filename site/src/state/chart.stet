@@ -12,11 +12,20 @@ const pause_before_filling = 250ms
 
 pub var frame = Frame.whole()
 pub var orbits: List<Orbit> = []
+var is_still = false
 
 pub live chaotic_count = @orbits.count(orbit => orbit.is_chaotic)
 
 pub fn zoom_by(factor: F64) {
   @frame = Frame.around(point_of_shot(setup.shot), @frame.zoom * factor)
+}
+
+task notice_stillness {
+  restart on setup.wall, @frame
+
+  @is_still = false
+  await sleep(pause_before_filling)
+  @is_still = true
 }
 
 // This lets each survey finish, even if the wall has moved on. If it started over at every move,
@@ -27,7 +36,7 @@ task keep_up {
 
 fn catch_up(wall: Wall, frame: Frame) {
   await draw(wall, frame, sketch_bounces)
-  if is_current(wall, frame) { await sleep(pause_before_filling) }
+  await until @is_still or not is_current(wall, frame)
 
   // Fewer of a shot's bounces fall in a small frame, so it's followed for longer.
   if is_current(wall, frame) {

@@ -36,3 +36,16 @@ test "zooming in centers on the shot, and the axes, the dots and a press all fol
   for _ in 0..2 { tab.click("Zoom out") }
   expect tab.texts(css(".angle")) == ["0°", "45°", "90°", "135°", "180°"]
 }
+
+test "a test shot's dots are cool in an ellipse, and warm where there's chaos" {
+  // The second test shot starts at 0.976% and 115.14 degrees.
+  (x, y) = (66.0 + 6.9 * 0.976, 464.0 - 2.5 * 115.14)
+  tab = open_tab("/?scene=ellipse~100~0.3~60~3")
+  wait(100ms)
+  cool = color_in(tab, "#portrait", x, y)
+  tab.click("Racetrack")
+  wait(100ms)
+  warm = color_in(tab, "#portrait", x, y)
+  expect cool.a > 0 and cool.b > cool.r
+  expect warm.a > 0 and warm.r > warm.b
+}

@@ -61,3 +61,10 @@ test "a number that's out of range is brought into it, and a blank one changes n
   tab.focus("Circle")
   expect shot_of(tab) == (30.0, 179.0)
 }
+
+test "a number that's too large to hold changes nothing" {
+  tab = open_circle("30", "60")
+  tab.type("Start position", "1e999")
+  tab.focus("Circle")
+  expect shot_of(tab) == (30.0, 60.0)
+}

@@ -100,3 +100,12 @@ test "a long list is cut short until it's asked for" {
   tab.click("Show all {total}")
   expect tab.count(css(".path")) == total
 }
+
+test "an unstable path's figures agree with each other" {
+  // This runs between the cushion's corners, where the mirrors' formula gives a trace of 19.4716.
+  tab = open_paths("Cushion", 2)
+  tab.click(card(3))
+  expect tab.texts(css("dd"))[1] == "19.4716"
+  expect tab.has_text(css(".account"), "grows 19.4 times")
+  expect (tab.texts(css("dd sup"))[0].to_int() else 0) <= -12
+}

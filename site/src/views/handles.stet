@@ -71,7 +71,7 @@ pub view BendControls() {
       min="0"
       max="100"
       disabled={@has_no_bends}
-      value={setup.bend}
+      value={if @has_no_bends { 0 } else { setup.bend }}
       on.input={setup.set_bend(value)}
     />
     <span class="amount">

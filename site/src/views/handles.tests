@@ -48,7 +48,7 @@ test "with Shift held, a circle stretches into an ellipse" {
   drag(tab, "#table", (590.0, 260.0), (630.0, 260.0))
   tab.key_up("shift")
   expect handle_at(tab, 1) == (630, 260) and handle_at(tab, 3) == (410, 60)
-  expect tab.is_disabled("Order to chaos")
+  expect tab.is_disabled("Order to chaos") and tab.is_disabled("Bend") and tab.value("Bend") == "0"
 }
 
 test "the arrow keys move a handle" {
