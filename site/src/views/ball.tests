@@ -1,5 +1,9 @@
 import test_tabs { BrowserTab, css, open_blank_tab, open_tab, wait }
 import ../helpers { center_of, color_in, corners_of, number_in, open_circle, type_shot }
+import ../rules/bounce { Shot }
+import ../rules/shapes { Shape }
+import ../rules/stability { Sensitivity }
+import ../rules/vector { Vector }
 
 with test_tabs
 
@@ -31,6 +35,10 @@ test "stepping stops at each bounce, on the table and the chart, and shows its a
   expect ball_at(tab) == (190, 260) and center_of(tab, css("#chart .latest")) == (411, 352)
   expect tab.texts(css(".count")) == ["Bounce 2 in 45.0°, out 45.0°"]
   expect corners_of(tab, ".tangent").map(end => (end.x, end.y)) == [(190.0, 176.0), (190.0, 344.0)]
+
+  // Each wedge's arc ends on one of the ball's two lines.
+  expect corners_of(tab, ".wedge:nth-of-type(1)")[12] == Vector { x: 232.4, y: 302.4 }
+  expect corners_of(tab, ".wedge:nth-of-type(2)")[12] == Vector { x: 232.4, y: 217.6 }
 }
 
 test "a clockwise bounce shows its acute angles, and the twin is ringed at the same bounce" {
@@ -83,6 +91,7 @@ test "the twin stays close in an orderly table, and is lost in a chaotic one" {
   tab.click("Racetrack")
   type_shot(tab, "10", "70")
   expect tab.is_visible("Looks chaotic") and gap_after_30_bounces(tab) > 0.2
+  expect center_of(tab, css("#chart .twin .latest")) != center_of(tab, css("#chart > .latest"))
 }
 
 test "the ball waits for Play if the device asks for less motion" {
@@ -91,4 +100,28 @@ test "the ball waits for Play if the device asks for less motion" {
   tab.visit("/")
   wait(1s)
   expect tab.is_visible("Play") and tab.is_visible("Bounce 0")
+}
+
+test "the twin keeps pace while the ball plays" {
+  tab = open_circle("10", "70")
+  tab.click("Twin")
+  wait(2s)
+  expect 0.0 < number_in(tab.texts(css(".gap span"))[0].cut(' ').0) < 0.002
+}
+
+test "a preview of ten draws ten bounces" {
+  // Each bounce is 20 degrees further round.
+  tab = open_circle("0", "10")
+  tab.click("Pause")
+  tab.type("Preview", "10")
+  expect color_in(tab, "#shot-dots", 66.0 + 690.0 * 200.0 / 360.0, 439.0).a == 255
+  expect color_in(tab, "#shot-dots", 66.0 + 690.0 * 220.0 / 360.0, 439.0).a == 0
+}
+
+test "the verdict gives the doubling time of this very shot" {
+  wall = Shape.egg.wall()
+  path = Shot { position: 0.1, degrees: 70.0 }.start(wall).path(wall, 2000)
+  bounces = Sensitivity.along(path).bounces_to_double().to_fixed(1)
+  tab = open_tab("/?scene=egg~100~0.1~70~3")
+  expect tab.texts(css(".verdict")) == ["Looks chaotic errors double in {bounces} bounces"]
 }
