@@ -43,6 +43,8 @@ pub fn reflect(heading: Direction, tangent: Direction) -> Direction {
 
   // Without this, the rounding of many bounces would add up and change the ball's speed.
   length = (x * x + y * y).sqrt()
+
+  // The length is so near to 1 that dividing by it can't spoil the angles.
   prove (x * x + y * y - 1.0).abs() <= 2e-13
   prove x.abs() <= 1.001 and y.abs() <= 1.001
   prove (length - 1.0).abs() <= 2e-13
