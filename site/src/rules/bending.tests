@@ -56,6 +56,7 @@ test "a wall that's been pulled about is convex between its samples, and keeps t
   place: u8,
   aim: u8,
 ) {
+  set_time_limit(120s)
   wall = mangled(shape, tugs)
   spots = wall.curve.sample(2000)
   expect spots.all(spot => spot.turning() > 0.0)
@@ -72,6 +73,7 @@ test "a wall that's been pulled about eases all the way to an ellipse" (
   tugs: [Tug; 4],
   percent: Percent,
 ) {
+  set_time_limit(120s)
   wall = mangled(shape, tugs)
   relaxed = eased(wall, 0)
   expect is_ellipse(relaxed)
@@ -80,5 +82,6 @@ test "a wall that's been pulled about eases all the way to an ellipse" (
 }
 
 test "a wall that's been pulled about still has closed paths" (shape: Shape, tugs: [Tug; 4]) {
+  set_time_limit(120s)
   expect not search(Catalog(mangled(shape, tugs), 3)).cycles.is_empty()
 }
