@@ -109,3 +109,88 @@ test "an unstable path's figures agree with each other" {
   expect tab.has_text(css(".account"), "grows 19.4 times")
   expect (tab.texts(css("dd sup"))[0].to_int() else 0) <= -12
 }
+
+fn neutral_cards(lengths: Str) -> List<Text> {
+  lengths.words().list().map(length => "Neutral length {length}")
+}
+
+fn open_link(wall: Str, bend: Int, period: Int) -> BrowserTab {
+  tab = open_tab("/?scene={wall}~{bend}~0.555~45~{period}")
+  tab.click("Pause")
+  wait(100ms)
+  tab
+}
+
+fn set_bend(tab: BrowserTab, percent: Int) {
+  tab.type("Bend", "{percent}")
+  wait(100ms)
+}
+
+const relaxed_racetrack = "8.228 15.851 22.390 27.787 32.735"
+
+test "an ellipse lists each family of eleven bounces once, as neutral" {
+  tab = open_paths("Ellipse", 11)
+  expect tab.texts(css(".summary")) == ["5 found: 5 neutral"]
+  expect tab.texts(css(".path")) == neutral_cards("7.832 15.078 21.260 26.269 30.764")
+  for turns in 1..=5 {
+    tab.click(card(turns))
+    expect tab.has_text(css(".account"), "Neutral.")
+    expect tab.texts(css("dd"))[..2] == ["{turns}/11", "2.0000"]
+  }
+}
+
+test "a wall that's relaxed into an ellipse lists each family once" {
+  tab = open_paths("Racetrack", 2)
+  set_bend(tab, 0)
+  tab.click("11 bounces")
+  wait(100ms)
+  expect tab.texts(css(".summary")) == ["5 found: 5 neutral"]
+  expect tab.texts(css(".path")) == neutral_cards(relaxed_racetrack)
+}
+
+// These have half-axes of 1.8 and 0.6, and of 1.8 and 0.3.
+const long_ellipse = "1.8_0_1.2727922061357857_0.4242640687119285_0_0.6_-1.2727922061357857_0.4242640687119285_-1.8_0_-1.2727922061357857_-0.4242640687119285_0_-0.6_1.2727922061357857_-0.4242640687119285"
+const thin_ellipse = "1.8_0_1.2727922061357857_0.21213203435596426_0_0.3_-1.2727922061357857_0.21213203435596426_-1.8_0_-1.2727922061357857_-0.21213203435596426_0_-0.3_1.2727922061357857_-0.21213203435596426"
+
+test "a long ellipse from a link lists each family once" {
+  (wall, period, summary, lengths) = each(
+    (long_ellipse, 7, "3 found: 3 neutral", "7.854 15.007 21.806"),
+    (thin_ellipse, 5, "2 found: 2 neutral", "7.341 14.450"),
+  )
+
+  tab = open_link(wall, 100, period)
+  expect tab.is_visible("an ellipse has no chaos") and tab.texts(css(".summary")) == [summary]
+  expect tab.texts(css(".path")) == neutral_cards(lengths)
+}
+
+test "two families of an ellipse are kept apart, though their lengths look the same" {
+  tab = open_paths("Ellipse", 12)
+  expect tab.texts(css(".summary")) == ["3 found: 3 neutral"]
+  expect tab.texts(css(".path")) == neutral_cards("7.848 31.528 31.528")
+  for index, rotation in ["1/12", "5/12", "6/12"] {
+    tab.click(card(index + 1))
+    expect tab.texts(css("dd"))[0] == rotation
+  }
+}
+
+test "the slightest bend breaks the families into stable and unstable paths" {
+  set_time_limit(120s)
+  tab = open_link("racetrack", 1, 11)
+  expect tab.texts(css(".summary")) == ["18 found: 6 stable, 12 unstable"]
+  cards = tab.texts(css(".path"))
+  for label in ["Stable", "Unstable"] {
+    expect cards.count(text => text == "{label} length 8.229") == 2
+  }
+}
+
+test "a chosen path that follows the wall into an ellipse becomes its family's card" {
+  set_time_limit(120s)
+  tab = open_link("racetrack", 1, 11)
+  tab.click(card(5))
+  expect tab.texts(css(".path[aria-pressed=true]")) == ["Stable length 22.393"]
+  set_bend(tab, 0)
+  expect tab.texts(css(".path")) == neutral_cards(relaxed_racetrack)
+  expect tab.texts(css(".path[aria-pressed=true]")) == ["Neutral length 22.390"]
+  expect tab.has_text(css(".account"), "Neutral.")
+  expect tab.texts(css("dd"))[..2] == ["3/11", "2.0000"]
+}
