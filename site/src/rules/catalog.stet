@@ -1,4 +1,5 @@
 // The list of closed paths that the page shows. Anything may propose a path, and this decides.
+import ./bending { is_ellipse }
 import ./cycle { Cycle, Period, is_repeat, is_same_path }
 import ./wall { Wall }
 
@@ -15,6 +16,19 @@ pub type Catalog {
   claim every later in 0..@cycles.size {
     every earlier in 0..later {
       not is_same_path(@cycles[earlier].points, @cycles[later].points)
+    }
+  }
+  // By Poncelet's theorem, an ellipse's paths come in families, apart from its two axes. They're
+  // all neutral, and a family is known by its rotation and its length, so each is listed once.
+  claim if @period >= 3 and is_ellipse(@wall) {
+    every cycle in @cycles { cycle.stability() == :neutral and cycle.trace == 2.0 }
+  }
+  claim if @period >= 3 and is_ellipse(@wall) {
+    every later in 0..@cycles.size {
+      every earlier in 0..later {
+        @cycles[earlier].turns() != @cycles[later].turns()
+          or not @cycles[earlier].length().is_near(@cycles[later].length(), 1e-7)
+      }
     }
   }
 

@@ -1,5 +1,5 @@
 import math { pi }
-import ./bending { eased }
+import ./bending { eased, is_ellipse }
 import ./bounce { Bounce }
 import ./curve { handles_along }
 import ./shapes { Shape }
@@ -106,4 +106,62 @@ test "a nearly round table lists no path twice" {
   }
 
   expect cycles.any(cycle => cycle.stability() == :stable)
+}
+
+// The long half-axis is from 0.6 to 1.1, so the ellipse fits however it's turned. The short one
+// goes from the least that a wall may have, up to a circle's.
+data Ellipse { size: u8, roundness: u8, turn: u8, first_phase: u8 }
+
+fn share(amount: u8) -> F64 { F64(amount) / 255.0 }
+
+fn Ellipse.half_axes(self) -> (F64, F64) {
+  long = 0.6 + 0.5 * share(@size)
+  least = (0.0401 * long).sqrt()
+  (long, least + (long - least) * share(@roundness).powi(2))
+}
+
+fn Ellipse.at(self, phase: F64) -> Vector {
+  (long, short) = @half_axes()
+  angle = phase + F64(@first_phase)
+  Vector { x: long * angle.cos(), y: short * angle.sin() }.turned(F64(@turn)) + Vector { x: 0.5 }
+}
+
+// The rotation of each of the ellipse's families. One goes round the foci for each star polygon.
+// The others go between the foci, and each splits off the short axis as the ellipse gets thinner.
+fn Ellipse.turns_of_families(self, period: Period) -> List<Int> {
+  (long, short) = @half_axes()
+  var turns = List<Int>()
+  for count in 1..period {
+    if 2 * count >= period { break }
+    if count.gcd(period) == 1 { turns.push(count) }
+    has_split = short / long < (pi * F64(count) / F64(period)).sin()
+    if period % 2 == 0 and count.gcd(period / 2) == 1 and has_split { turns.push(period / 2) }
+  }
+
+  turns.sorted()
+}
+
+type LongPeriod = Int where 3 <= it <= 12
+
+// A link with fewer digits moves each handle a little, and the page still calls that an ellipse.
+test "any ellipse lists only its families, each once and as neutral" (
+  ellipse: Ellipse,
+  period: LongPeriod,
+  is_rough: Bool,
+) {
+  set_time_limit(120s)
+  places = if is_rough { 9 } else { 15 }
+  handles = handles_along(phase => {
+    point = ellipse.at(phase)
+    Vector { x: point.x.round_to(places), y: point.y.round_to(places) }
+  })
+
+  wall = Wall.through(handles) else panic("it's an ellipse")
+  if not is_ellipse(wall) { return }
+  cycles = search(Catalog(wall, period)).cycles
+  expect not cycles.is_empty() and cycles.all(cycle => cycle.stability() == :neutral)
+  expected = ellipse.turns_of_families(period)
+  for turns in 0..=period {
+    expect cycles.count(cycle => cycle.turns() == turns) <= expected.count(other => other == turns)
+  }
 }
