@@ -6,6 +6,7 @@ import random
 import ./bounce { Shot }
 import ./catalog { Catalog }
 import ./cycle { Cycle, Period }
+import ./families { family_members, has_families }
 import ./matrix { Matrix }
 import ./scatter { scattered }
 import ./wall { Wall }
@@ -20,6 +21,11 @@ const longest_step = 0.3
 // Adds all the paths that can be found.
 pub fn search(take catalog: Catalog) -> Catalog {
   try_each(edit catalog, stars(catalog.period))
+  if has_families(catalog.wall, catalog.period) {
+    try_each(edit catalog, family_members(catalog.wall, catalog.period))
+    return catalog
+  }
+
   try_each(edit catalog, open_paths(catalog.wall, catalog.period))
   for index in 0..min(catalog.cycles.size, most_paths_to_shake) {
     try_each(edit catalog, shaken(catalog.cycles[index].phases))

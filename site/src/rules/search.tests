@@ -165,3 +165,19 @@ test "any ellipse lists only its families, each once and as neutral" (
     expect cycles.count(cycle => cycle.turns() == turns) <= expected.count(other => other == turns)
   }
 }
+
+// These lengths were worked out separately, from elliptic integrals to 50 digits. The longest of
+// each list keep so near to the long axis that shots at random seldom lead to them.
+test "every family of a thin ellipse is found" {
+  (short, period, families) = each<(F64, Period, List<(Int, F64)>)>(
+    (0.3, 8, [(1, 7.409301), (3, 21.700704), (4, 7.660492), (4, 21.700704)]),
+    (0.3, 12, [(1, 7.441293), (5, 36.100704), (6, 8.442236), (6, 36.100704)]),
+    (0.45, 11, [(1, 7.668052), (2, 15.069281), (3, 22.163744), (4, 29.142934), (5, 36.114315)]),
+  )
+
+  handles = handles_along(phase => Vector { x: 1.8 * phase.cos(), y: short * phase.sin() })
+  cycles = search(Catalog(Wall.through(handles) else panic("it's an ellipse"), period)).cycles
+  for (turns, length) in families {
+    expect cycles.any(cycle => cycle.turns() == turns and cycle.length().is_near(length, 1e-6))
+  }
+}
