@@ -1,6 +1,7 @@
 // A closed path, and the tests that it has to pass to be listed.
 import math { tau }
 import ./bounce { Bounce, Shot }
+import ./families { has_families }
 import ./stability { Stability, trace_of }
 import ./vector { Vector }
 import ./wall { Wall }
@@ -33,7 +34,11 @@ pub fn Cycle.retraced(wall: Wall, proposed: [F64]) -> Cycle? {
   shot = Shot.near(wall.position_at(phases[0]), degrees)
   lap = shot.start(wall).path(wall, points.size)
   worst_miss = try misses(lap, points).max()
-  cycle = Cycle { shot, points, phases, trace: trace_of(lap), worst_miss }
+
+  // A path that can slide along a family has a trace of exactly 2. Working that out would only add
+  // rounding, which a path near the long axis magnifies without limit.
+  trace = if has_families(wall, phases.size) { 2.0 } else { trace_of(lap) }
+  cycle = Cycle { shot, points, phases, trace, worst_miss }
   if cycle.closes_on(wall) { cycle } else { none }
 }
 

@@ -164,6 +164,10 @@ test "any ellipse lists only its families, each once and as neutral" (
   for turns in 0..=period {
     expect cycles.count(cycle => cycle.turns() == turns) <= expected.count(other => other == turns)
   }
+
+  // In a thinner one, a family may be impossible to retrace.
+  (long, short) = ellipse.half_axes()
+  if short / long > 0.3 { expect cycles.size == expected.size }
 }
 
 // These lengths were worked out separately, from elliptic integrals to 50 digits. The longest of
