@@ -185,3 +185,17 @@ test "every family of a thin ellipse is found" {
     expect cycles.any(cycle => cycle.turns() == turns and cycle.length().is_near(length, 1e-6))
   }
 }
+
+// Sliding the handles along an ellipse changes the wall only by the square of the slide. So after a
+// slide of 1e-8 the page no longer calls it an ellipse, though only rounding tells it from one.
+fn slid(point_at: fn(F64) -> Vector, slide: F64) -> Wall {
+  Wall.through(handles_along(phase => point_at(phase + slide * (2.0 * phase).sin())))
+    else panic("it's all but an ellipse")
+}
+
+test "a wall that only rounding tells from an ellipse has no stable or unstable path" {
+  wall = slid(phase => Vector { x: 1.8 * phase.cos(), y: 0.6 * phase.sin() }, 1e-8)
+  expect not is_ellipse(wall)
+  cycles = search(Catalog(wall, 7)).cycles
+  expect cycles.size == 3 and cycles.all(cycle => cycle.stability() == :neutral)
+}
