@@ -199,3 +199,32 @@ test "a wall that only rounding tells from an ellipse has no stable or unstable 
   cycles = search(Catalog(wall, 7)).cycles
   expect cycles.size == 3 and cycles.all(cycle => cycle.stability() == :neutral)
 }
+
+test "no ellipse has a stable or unstable path after a slide that's lost in rounding" (
+  ellipse: Ellipse,
+  period: LongPeriod,
+) {
+  set_time_limit(120s)
+  cycles = search(Catalog(slid(phase => ellipse.at(phase), 1e-8), period)).cycles
+  expect not cycles.is_empty() and cycles.all(cycle => cycle.stability() == :neutral)
+}
+
+type Digits = Int where 4 <= it <= 8
+
+// Turning a table changes all of the rounding, and none of the mathematics.
+test "no path is stable on a table, and unstable when that table is turned" (
+  ellipse: Ellipse,
+  period: LongPeriod,
+  digits: Digits,
+) {
+  set_time_limit(120s)
+  wall = slid(phase => ellipse.at(phase), 0.1.powi(digits))
+  turned = Wall.through(handles_along(phase => wall.curve.at(phase).point.turned(0.1)))
+    else panic("there's room to turn it")
+
+  for cycle in search(Catalog(wall, period)).cycles {
+    again = Cycle.retraced(turned, cycle.phases) else continue
+    labels = [cycle.stability(), again.stability()]
+    expect not (labels.has(:stable) and labels.has(:unstable))
+  }
+}
