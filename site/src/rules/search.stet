@@ -8,6 +8,7 @@ import ./catalog { Catalog }
 import ./cycle { Cycle, Period }
 import ./families { family_members, has_families }
 import ./matrix { Matrix }
+import ./polygon { Slopes, slopes_of_length }
 import ./scatter { scattered }
 import ./wall { Wall }
 
@@ -126,31 +127,4 @@ fn largest(values: [F64]) -> F64 {
   var most = 0.0
   for value in values { most = max(most, value.abs()) }
   most
-}
-
-// The first and second derivatives of a polygon's length, by the phases of its corners.
-data Slopes { first: List<F64>, second: Matrix }
-
-fn Slopes.is_level(self) -> Bool { largest(@first) < 1e-13 }
-
-// It's none if two corners have run together.
-fn slopes_of_length(wall: Wall, phases: [F64]) -> Slopes? {
-  spots = phases.map(phase => wall.curve.at(phase))
-  var first = List.filled(spots.size, 0.0), second = Matrix(spots.size)
-  for here, from in spots {
-    there = (here + 1) % spots.size
-    to = spots[there]
-    length = from.point.distance_to(to.point)
-    if not (length > 1e-3) { return none }
-    side = (to.point - from.point) / length
-    (from_across, to_across) = (side.cross(from.velocity), side.cross(to.velocity))
-    first[here] -= side.dot(from.velocity)
-    first[there] += side.dot(to.velocity)
-    second.add(here, here, from_across * from_across / length - side.dot(from.acceleration))
-    second.add(there, there, to_across * to_across / length + side.dot(to.acceleration))
-    second.add(here, there, -from_across * to_across / length)
-    second.add(there, here, -from_across * to_across / length)
-  }
-
-  Slopes { first, second }
 }
