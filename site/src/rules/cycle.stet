@@ -2,7 +2,8 @@
 import math { tau }
 import ./bounce { Bounce, Shot }
 import ./families { has_families }
-import ./stability { Stability, trace_of }
+import ./polygon { doubt_in_trace, trace_round }
+import ./stability { Stability, beyond_doubt }
 import ./vector { Vector }
 import ./wall { Wall }
 
@@ -34,12 +35,15 @@ pub fn Cycle.retraced(wall: Wall, proposed: [F64]) -> Cycle? {
   shot = Shot.near(wall.position_at(phases[0]), degrees)
   lap = shot.start(wall).path(wall, points.size)
   worst_miss = try misses(lap, points).max()
+  cycle = Cycle { shot, points, phases, trace: trusted_trace(wall, phases), worst_miss }
+  if cycle.closes_on(wall) { cycle } else { none }
+}
 
+fn trusted_trace(wall: Wall, phases: [F64]) -> F64 {
   // A path that can slide along a family has a trace of exactly 2. Working that out would only add
   // rounding, which a path near the long axis magnifies without limit.
-  trace = if has_families(wall, phases.size) { 2.0 } else { trace_of(lap) }
-  cycle = Cycle { shot, points, phases, trace, worst_miss }
-  if cycle.closes_on(wall) { cycle } else { none }
+  if has_families(wall, phases.size) { return 2.0 }
+  beyond_doubt(trace_round(wall, phases), doubt_in_trace(wall, phases) else F64.infinity())
 }
 
 // A ball that's given the cycle's shot meets each of its points, and then sets off as it first did.

@@ -1,6 +1,18 @@
 // A polygon whose corners are on the wall, and are given by their phases.
+import ./bounce { Bounce }
 import ./matrix { Matrix }
+import ./stability { trace_of }
 import ./wall { Wall }
+
+// How far rounding can put a slope out.
+const slope_rounding = 1e-15
+
+// The doubt is worked out only to first order. That falls short by about half where two paths are
+// about to merge, so it's multiplied by this.
+const safety_factor = 4.0
+
+// Derivatives of the trace are measured by sliding a corner this far each way.
+const slide = 1e-6
 
 // The first and second derivatives of a polygon's length, by the phases of its corners.
 pub data Slopes { first: List<F64>, second: Matrix }
@@ -27,4 +39,37 @@ pub fn slopes_of_length(wall: Wall, phases: [F64]) -> Slopes? {
   }
 
   Slopes { first, second }
+}
+
+// The trace of the closed path that has these corners. A real shot along it would drift, and in a
+// sensitive path that changes the trace by far more than the corners' own errors do.
+pub fn trace_round(wall: Wall, phases: [F64]) -> F64 {
+  spots = phases.map(phase => wall.curve.at(phase))
+  var lap = List.filled_by(spots.size, index => {
+    side = spots[(index + 1) % spots.size].point - spots[index].point
+    Bounce.leaving(wall, phases[index], spots[index].velocity.angle_to(side))
+  })
+
+  lap.push(lap[0])
+  trace_of(lap)
+}
+
+// How far that may be from the trace of the exact path, where every slope is 0. Each slope that's
+// left, or that rounding may hide, counts by how much the trace depends on it. It's none if the
+// slopes don't fix the corners at all.
+pub fn doubt_in_trace(wall: Wall, phases: [F64]) -> F64? {
+  slopes = try slopes_of_length(wall, phases)
+  trace_by_phase = List.filled_by(phases.size, index => {
+    var ahead: List<F64> = phases, behind: List<F64> = phases
+    ahead[index] += slide
+    behind[index] -= slide
+    (trace_round(wall, ahead) - trace_round(wall, behind)) / (2.0 * slide)
+  })
+
+  var doubt = 0.0
+  for index, trace_by_slope in try slopes.second.solve(trace_by_phase) {
+    doubt += trace_by_slope.abs() * (slopes.first[index].abs() + slope_rounding)
+  }
+
+  safety_factor * doubt
 }

@@ -228,3 +228,34 @@ test "no path is stable on a table, and unstable when that table is turned" (
     expect not (labels.has(:stable) and labels.has(:unstable))
   }
 }
+
+// These traces were worked out separately, in quadruple precision.
+test "a bump far too small to see still settles the labels" {
+  var handles = handles_along(phase => Vector { x: 1.8 * phase.cos(), y: 0.6 * phase.sin() })
+  handles[1].y += 1e-8
+  cycles = search(Catalog(Wall.through(handles) else panic("it's all but an ellipse"), 7)).cycles
+  expect cycles.map(cycle => cycle.trace.to_fixed(if cycle.turns() < 3 { 8 } else { 2 })).sorted()
+    == ["-70.31", "1.99997476", "1.99999733", "16.19", "16.44", "2.00000264", "2.00002081", "65.40"]
+  expect cycles.count(cycle => cycle.stability() == :stable) == 2
+  expect cycles.count(cycle => cycle.stability() == :unstable) == 6
+}
+
+test "a trace that's barely off 2 keeps its label, and a rough proposal never reverses it" {
+  wall = eased(Shape.racetrack.wall(), 1)
+  cycles = search(Catalog(wall, 11)).cycles.filter(cycle => cycle.turns() == 1)
+  expect cycles
+      .map(cycle => (cycle.stability().label, ((cycle.trace - 2.0) * 1e7).to_fixed(2)))
+      .sorted()
+    == [("Stable", "-9.27"), ("Stable", "-9.27"), ("Unstable", "9.27"), ("Unstable", "9.27")]
+
+  for cycle in cycles {
+    for index in 0..11 {
+      for error in [-3e-8, 3e-8] {
+        var phases = copy cycle.phases
+        phases[index] += error
+        rough = Cycle.retraced(wall, phases) else continue
+        expect rough.stability() == cycle.stability() or rough.stability() == :neutral
+      }
+    }
+  }
+}

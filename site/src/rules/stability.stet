@@ -45,6 +45,19 @@ pub fn Stability.of_trace(trace: F64) -> Stability {
   :neutral
 }
 
+// A trace that may be out by `doubt` is taken to be 2 or -2, if it could be.
+pub fn beyond_doubt(trace: F64, doubt: F64) -> F64 {
+  // No error within the doubt could have made the label.
+  claim if Stability.of_trace(result) == :stable { 2.0 - trace.abs() > doubt }
+  claim if Stability.of_trace(result) == :unstable { trace.abs() - 2.0 > doubt }
+
+  // A trace that's clear of the doubt is left alone.
+  claim if 2.0 - trace.abs() > doubt or trace.abs() - 2.0 > doubt { result == trace }
+
+  if 2.0 - trace.abs() > doubt or trace.abs() - 2.0 > doubt { return trace }
+  if (trace - 2.0).abs() > doubt { -2.0 } else { 2.0 }
+}
+
 // How many times larger an error grows on each lap of an unstable path.
 pub fn growth_per_lap(trace: F64) -> F64 { (trace.abs() + (trace * trace - 4.0).sqrt()) / 2.0 }
 

@@ -38,6 +38,12 @@ test "an error on an ellipse's long axis doubles as its trace says" {
   expect sensitivity.bounces_to_double().is_near(2.0 / growth_per_lap(47.0).log2(), 0.01)
 }
 
+expect beyond_doubt(2.5, 0.1) == 2.5
+expect beyond_doubt(2.5, 0.6) == 2.0
+expect beyond_doubt(-1.5, 0.6) == -2.0
+expect beyond_doubt(-300.0, 1000.0) == 2.0
+expect beyond_doubt(47.0, F64.nan()) == 2.0
+
 expect growth_per_lap(-2.5) == 2.0
 expect laps_per_swing(0.0).is_near(4.0, 1e-12)
 expect laps_per_swing(1.0).is_near(6.0, 1e-12)
