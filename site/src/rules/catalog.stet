@@ -1,6 +1,7 @@
 // The list of closed paths that the page shows. Anything may propose a path, and this decides.
 import ./bending { is_ellipse }
 import ./cycle { Cycle, Period, is_repeat, is_same_path }
+import ./vector { Vector }
 import ./wall { Wall }
 
 pub type Catalog {
@@ -42,11 +43,18 @@ pub fn Catalog.propose(edit self, phases: [F64]) {
   claim every index, cycle in old @cycles { identical(@cycles[index], cycle) }
 
   if phases.size != @period { return }
+
+  // Most proposals are of known paths, and it would slow the search to retrace and label them all.
+  if @is_known(phases.map(phase => @wall.curve.at(phase).point)) { return }
   cycle = Cycle.retraced(@wall, phases) else return
-  if is_repeat(cycle.points) { return }
-  if @cycles.any(listed => is_same_path(listed.points, cycle.points)) { return }
+  if @is_known(cycle.points) { return }
   if @cycles.any(listed => are_one_family(listed, cycle)) { return }
   @cycles.push(cycle)
+}
+
+// Whether a path is listed already, or is just a shorter one repeated.
+fn Catalog.is_known(self, points: [Vector]) -> Bool {
+  is_repeat(points) or @cycles.any(listed => is_same_path(listed.points, points))
 }
 
 // In a circle or an ellipse, a closed path can slide round the wall without changing its length.
