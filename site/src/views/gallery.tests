@@ -194,3 +194,13 @@ test "a chosen path that follows the wall into an ellipse becomes its family's c
   expect tab.has_text(css(".account"), "Neutral.")
   expect tab.texts(css("dd"))[..2] == ["3/11", "2.0000"]
 }
+
+test "a path that's chosen from the last wall's list, during a search, marks its family's card" {
+  tab = open_link("racetrack", 1, 3)
+  tab.type("Bend", "0")
+  expect tab.attribute(css(".gallery"), "aria-busy") == "true"
+  tab.click(card(1))
+  wait(100ms)
+  expect tab.has_text(css(".account"), "Neutral.") and tab.count(css(".path")) == 1
+  expect tab.count(css(".path[aria-pressed=true]")) == 1
+}
