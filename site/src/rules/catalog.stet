@@ -59,7 +59,7 @@ fn Catalog.is_known(self, points: [Vector]) -> Bool {
 
 // In a circle or an ellipse, a closed path can slide round the wall without changing its length.
 // One path stands for each of those endless families.
-fn are_one_family(one: Cycle, other: Cycle) -> Bool {
+pub fn are_one_family(one: Cycle, other: Cycle) -> Bool {
   one.stability() == :neutral
     and other.stability() == :neutral
     and one.turns() == other.turns()

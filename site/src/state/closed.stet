@@ -1,6 +1,6 @@
 // The closed paths: the list of those that were found, and the one that's chosen.
 import worker
-import ../rules/catalog { Catalog }
+import ../rules/catalog { Catalog, are_one_family }
 import ../rules/cycle { Cycle, is_same_path }
 import ../rules/search { carried_over, search }
 import ./play
@@ -41,8 +41,10 @@ fn pin(cycle: read Cycle?) {
   @pinned = if cycle is some(earlier) { carried_over(empty, earlier) } else { empty }
 }
 
+// A search that began before the choice may have listed another member of the chosen path's family.
 pub fn is_chosen(cycle: Cycle) -> Bool {
-  @chosen is some(chosen) and is_same_path(chosen.points, cycle.points)
+  @chosen is some(chosen)
+    and (is_same_path(chosen.points, cycle.points) or are_one_family(chosen, cycle))
 }
 
 pub fn toggle(cycle: Cycle) {
