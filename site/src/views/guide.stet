@@ -39,7 +39,8 @@ view Ideas() {
     "A path is listed once a ball has been sent round it and has met every bounce to within a "
     "millionth of the circle's radius. It's listed once, wherever it starts and whichever way it "
     "runs. It's stable if the trace of its lap's derivative is between −2 and 2, unstable outside "
-    "that, and neutral on the borderline. The search may miss some paths, mostly long ones."
+    "that, and neutral on the borderline or where rounding can't tell. The search may miss some "
+    "paths, mostly long ones."
   </p>
 }
 
