@@ -1,5 +1,6 @@
 import ./bounce { Shot }
 import ./catalog { Catalog }
+import ./hard_walls { Tug, mangled }
 import ./search { search }
 import ./shapes { Shape }
 
@@ -32,22 +33,6 @@ test "easing takes out a share of the bends" {
   for (percent, x) in [(0, 1.04), (30, 1.07), (100, 1.14)] {
     expect eased(Shape.plectrum.wall(), percent).handles[0].x.is_near(x, 1e-12)
   }
-}
-
-data Tug { handle: Handle, x: i8, y: i8, is_stretch: Bool }
-
-fn mangled(shape: Shape, tugs: [Tug]) -> Wall {
-  var wall = shape.wall()
-  for tug in tugs {
-    target = wall.handles[tug.handle] + Vector { x: F64(tug.x), y: F64(tug.y) } / 60.0
-    wall = (if tug.is_stretch {
-      stretch(wall, tug.handle, target)
-    } else {
-      pull(wall, tug.handle, target)
-    }).wall
-  }
-
-  wall
 }
 
 test "a wall that's been pulled about is convex between its samples, and keeps the ball in" (

@@ -77,6 +77,10 @@ fn tangent_at(spot: Spot) -> Direction {
   spot.velocity.direction() else panic("a wall has no corners")
 }
 
+// Newton's method seldom needs half as many steps. But on a long, flat wall it can go back and
+// forth between two wrong places for ever, so after these there's only halving.
+const most_newton_steps = 16
+
 // Follow a convex wall once round from the ball, and it's first on the right of the ball's line and
 // then on the left. So there's just one crossing. Newton's method finds it quickly, and halving
 // takes over whenever that would leave the stretch where the crossing is known to be.
@@ -85,15 +89,16 @@ fn Bounce.landing_phase(self, wall: Wall) -> F64 {
 
   // On a circle, this first guess is exact.
   var phase = @phase + 2.0 * @angle()
-  for _ in 0..100 {
+  for step in 0..100 {
     spot = wall.curve.at(phase)
     offset = @heading.cross(spot.point - @point)
     slope = @heading.cross(spot.velocity)
     better = phase - offset / slope
     if slope > 0.0 and (better - phase).abs() < 1e-9 { return better }
     if offset < 0.0 { low = phase } else { high = phase }
-    phase = if low < better < high { better } else { (low + high) / 2.0 }
+    is_trusted = step < most_newton_steps and low < better < high
+    phase = if is_trusted { better } else { (low + high) / 2.0 }
   }
 
-  phase
+  panic("halving always closes in on the crossing")
 }

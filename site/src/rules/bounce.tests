@@ -1,3 +1,4 @@
+import ./hard_walls { Tug, awkward_links, mangled, scene_of }
 import ./shapes { Shape }
 
 type Percent = Int where 0 <= it <= 100
@@ -64,6 +65,38 @@ test "the ball stays on the inner side of every tangent of the wall" (
 test "a grazing shot goes on for thousands of bounces" (shape: Shape) {
   path = path_of(shape.wall(), 13, each(1, 179), 3000)
   expect path.all(bounce => 0.0 < bounce.degrees() < 180.0)
+}
+
+// Where the ball's line meets the wall again, by halving alone.
+fn plain_landing(wall: Wall, from: Bounce) -> Vector {
+  var low = from.phase, high = from.phase + tau
+  for _ in 0..50 {
+    middle = (low + high) / 2.0
+    is_on_the_right = from.heading.cross(wall.curve.at(middle).point - from.point) < 0.0
+    if is_on_the_right { low = middle } else { high = middle }
+  }
+
+  wall.curve.at(low).point
+}
+
+test "the ball lands on its own line where Newton's method would go round in circles" {
+  scene = scene_of(each(awkward_links))
+  wall = scene.wall()
+  start = Shot.near(scene.shot.position, scene.shot.degrees + F64(each(-5..=5)) / 100.0).start(wall)
+  expect start.next(wall).point.distance_to(plain_landing(wall, start)) < 1e-9
+}
+
+test "on a wall that's been pulled about, a shot at any angle lands where halving says" (
+  shape: Shape,
+  tugs: [Tug; 4],
+  percent: Percent,
+) {
+  set_time_limit(120s)
+  wall = mangled(shape, tugs)
+  for degrees in 1..=179 {
+    [start, landing] = path_of(wall, percent, degrees, 1) else panic("there's one flight")
+    expect landing.point.distance_to(plain_landing(wall, start)) < 1e-9
+  }
 }
 
 expect Shot.near(-0.25, 200.0) == Shot { position: 0.75, degrees: 179.0 }

@@ -1,6 +1,7 @@
 import test_tabs { BrowserTab, css, open_blank_tab, open_tab, wait }
 import ../helpers { center_of, color_in, corners_of, number_in, open_circle, type_shot }
 import ../rules/bounce { Shot }
+import ../rules/hard_walls { awkward_links }
 import ../rules/shapes { Shape }
 import ../rules/stability { Sensitivity }
 import ../rules/vector { Vector }
@@ -24,6 +25,33 @@ test "the ball runs at its speed, pauses, and can be shot again" {
   tab.click("Play")
   wait(520ms)
   expect tab.is_visible("Bounce 7")
+}
+
+// The picture's y points down, so the table is on the right of each side of its outline.
+fn is_on_cloth(outline: [Vector], point: Vector) -> Bool {
+  for index, corner in outline {
+    side = outline[(index + 1) % outline.size] - corner
+    if not (side.cross(point - corner) / side.length() < 0.5) { return false }
+  }
+
+  true
+}
+
+test "both balls and their tails are drawn inside the wall that's drawn" {
+  tab = open_tab("/?scene={each(awkward_links)}")
+  tab.click("Twin")
+  outline = corners_of(tab, "#table .wall")
+  for _ in 0..20 {
+    wait(50ms)
+    for ball in [".first", ".twin"] {
+      (x, y) = center_of(tab, css("#table {ball} .ball"))
+      tail = corners_of(tab, "#table {ball} .tail:nth-of-type(6)")
+      expect tail[0].distance_to(Vector { x: F64(x), y: F64(y) }) < 1.0
+      expect tail.all(point => is_on_cloth(outline, point))
+    }
+  }
+
+  expect not tab.is_visible("Bounce 0")
 }
 
 test "stepping stops at each bounce, on the table and the chart, and shows its angles" {
