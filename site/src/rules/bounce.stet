@@ -30,12 +30,22 @@ pub type Bounce {
   pub readonly curvature: F64,
 }
 
+// Its point, its tangent and its curvature are all the wall's own, at its phase.
+pub spec fn Bounce.is_on(self, wall: Wall) -> Bool {
+  spot = wall.curve.at(@phase)
+  identical(@point, spot.point)
+    and spot.velocity.direction() == some(@tangent)
+    and identical(@curvature, spot.curvature())
+}
+
 // The angle from the tangent to the heading, in radians.
 pub fn Bounce.angle(self) -> F64 { @tangent.angle_to(@heading) }
 
 pub fn Bounce.degrees(self) -> F64 { @angle().to_degrees() }
 
 pub fn Bounce.leaving(wall: Wall, phase: F64, angle: F64) -> Bounce {
+  claim result.is_on(wall) and identical(result.phase, phase)
+
   spot = wall.curve.at(phase)
   tangent = tangent_at(spot)
   heading = tangent.turned(angle).direction() else panic("turning keeps a vector's length")
@@ -51,23 +61,33 @@ pub fn Bounce.next(self, wall: Wall) -> Bounce {
   claim is_mirrored(@heading, result.heading, result.tangent)
 
   // That happens at a point of the wall, and the angles are measured from the wall's tangent there.
-  claim identical(result.point, wall.curve.at(result.phase).point)
-  claim wall.curve.at(result.phase).velocity.direction() == some(result.tangent)
+  claim result.is_on(wall)
 
   // The ball got there along its heading, and goes back into the table.
-  tested claim @heading.cross(result.point - @point).abs() < 1e-9
-  tested claim @heading.dot(result.point - @point) > 0.0
-  tested claim result.tangent.cross(result.heading) > 0.0
+  claim @heading.cross(result.point - @point).abs() < 1e-9
+  claim @heading.dot(result.point - @point) > 1e-9
+  claim result.tangent.cross(result.heading) > 0.0
 
   phase = @landing_phase(wall).floor_mod(tau)
   spot = wall.curve.at(phase)
   tangent = tangent_at(spot)
   heading = reflect(@heading, tangent)
+
+  // The search for the landing isn't proved, so its answer is checked.
+  chord = spot.point - @point
+  is_straight_ahead = @heading.cross(chord).abs() < 1e-9 and @heading.dot(chord) > 1e-9
+  if not (is_straight_ahead and tangent.cross(heading) > 0.0) {
+    panic("the ball would leave the table")
+  }
+
   Bounce { phase, point: spot.point, tangent, heading, curvature: spot.curvature() }
 }
 
 // This bounce, and the `count` that follow it.
 pub fn Bounce.path(self, wall: Wall, count: Size) -> List<Bounce> {
+  claim result.size == count + 1 and identical(result[0], self)
+  claim every index in 0..count { identical(result[index + 1], result[index].next(wall)) }
+
   var path: List<Bounce> = [self]
   for index in 0..count { path.push(path[index].next(wall)) }
   path

@@ -27,6 +27,11 @@ pub type Direction = Vector
 
 // Gives none for a vector that's too short to point anywhere, or far too long to be on a table.
 pub fn Vector.direction(self) -> Direction? {
+  // It points the same way as the vector.
+  claim if result is some(unit) {
+    unit.cross(self).abs() <= 1e-14 * @length() and unit.dot(self) > 0.0
+  }
+
   if not (@x.abs() <= 1e6 and @y.abs() <= 1e6) { return none }
   length = @length()
   if length < 1e-6 { return none }
