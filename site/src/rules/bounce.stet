@@ -21,10 +21,13 @@ pub fn Shot.nudged(self, degrees: F64) -> Shot {
   Shot.near(@position, if @degrees <= 90.0 { @degrees + degrees } else { @degrees - degrees })
 }
 
+// Every wall is well inside this square. Saying so lets proofs put a limit on rounding.
+pub type Point = Vector where it.x.abs() <= 2.0 and it.y.abs() <= 2.0
+
 // The ball as it leaves the wall. The tangent points counterclockwise, so the table is on its left.
 pub type Bounce {
   pub readonly phase: F64,
-  pub readonly point: Vector,
+  pub readonly point: Point,
   pub readonly tangent: Direction,
   pub readonly heading: Direction,
   pub readonly curvature: F64,
@@ -67,6 +70,7 @@ pub fn Bounce.next(self, wall: Wall) -> Bounce {
   claim @heading.cross(result.point - @point).abs() < 1e-9
   claim @heading.dot(result.point - @point) > 1e-9
   claim result.tangent.cross(result.heading) > 0.0
+  claim @point.distance_to(result.point) > 0.0
 
   phase = @landing_phase(wall).floor_mod(tau)
   spot = wall.curve.at(phase)

@@ -1,3 +1,4 @@
+import ./hard_walls { Tug, mangled }
 import ./shapes { Shape }
 
 // This shot draws a triangle in the circle, and each side's length is the root of 3.
@@ -26,6 +27,32 @@ test "a long flight keeps counting, and keeps just its latest bounces" {
   for _ in 0..2500 { flight.step() }
   expect flight.count == 2500 and flight.trail.size == 2001
   expect flight.ball().distance_to(Vector { x: -0.5, y: 3.0.sqrt() / 2.0 }) < 1e-6
+}
+
+test "on any wall, the ball goes just as far as it's told to, and stays inside with its tail" (
+  shape: Shape,
+  tugs: [Tug; 4],
+  shot: Shot,
+  strides: [u8; 8],
+) {
+  set_time_limit(120s)
+  wall = mangled(shape, tugs)
+  spots = wall.curve.sample(90)
+  var flight = Flight(wall, shot), told = 0.0
+  for stride in strides {
+    flight.advance(F64(stride) / 200.0)
+    told += F64(stride) / 200.0
+    expect length_along(flight.tail(100.0)).is_near(told, 1e-9)
+    for point in flight.tail(1.5) {
+      expect spots.all(spot => spot.velocity.cross(point - spot.point) > -1e-12)
+    }
+  }
+}
+
+fn length_along(points: [Vector]) -> F64 {
+  var length = 0.0
+  for index in 1..points.size { length += points[index - 1].distance_to(points[index]) }
+  length
 }
 
 test "a bounce has angles, and the start has none" {
