@@ -4,7 +4,7 @@ import ./bounce { Bounce, Shot }
 import ./families { has_families }
 import ./polygon { doubt_in_trace, trace_round }
 import ./stability { Stability, beyond_doubt }
-import ./vector { Vector }
+import ./vector { Vector, gap }
 import ./wall { Wall }
 
 pub const longest_period = 12
@@ -33,10 +33,9 @@ pub fn Cycle.retraced(wall: Wall, proposed: [F64]) -> Cycle? {
   phases = List.filled_by(proposed.size, step => proposed[(first + step) % proposed.size])
   points = phases.map(phase => wall.curve.at(phase).point)
   shot = Shot.near(wall.position_at(phases[0]), degrees)
-  lap = shot.start(wall).path(wall, points.size)
-  worst_miss = try misses(lap, points).max()
-  cycle = Cycle { shot, points, phases, trace: trusted_trace(wall, phases), worst_miss }
-  if cycle.closes_on(wall) { cycle } else { none }
+  worst_miss = worst_miss_of(shot.start(wall).path(wall, points.size), points)
+  if not (worst_miss <= tolerance) { return none }
+  Cycle { shot, points, phases, trace: trusted_trace(wall, phases), worst_miss }
 }
 
 fn trusted_trace(wall: Wall, phases: [F64]) -> F64 {
@@ -47,16 +46,43 @@ fn trusted_trace(wall: Wall, phases: [F64]) -> F64 {
 }
 
 // A ball that's given the cycle's shot meets each of its points, and then sets off as it first did.
-pub fn Cycle.closes_on(self, wall: Wall) -> Bool {
-  misses(@shot.start(wall).path(wall, @points.size), @points).all(miss => miss <= tolerance)
+// Like the other spec functions, this has its own numbers, so changing the code's breaks a proof.
+pub spec fn Cycle.closes_on(self, wall: Wall) -> Bool { @closes_within(wall, 1e-6) }
+
+spec fn Cycle.closes_within(self, wall: Wall, limit: F64) -> Bool {
+  keeps_within(@shot.start(wall).path(wall, @points.size), @points, limit)
 }
 
-// How far each bounce of a lap is from its point, and lastly how far the heading has changed.
-fn misses(lap: [Bounce], points: [Vector]) -> List<F64> {
-  var distances =
-    List.filled_by(lap.size, step => lap[step].point.distance_to(points[step % points.size]))
-  distances.push(lap[0].heading.distance_to(lap[lap.size - 1].heading))
-  distances
+spec fn keeps_within(lap: [Bounce], points: [Vector], limit: F64) -> Bool {
+  opaque
+  count = points.size
+  count > 0
+    and lap.size == count + 1
+    and (every step in 0..count { gap(lap[step].point, points[step]) <= limit })
+    and gap(lap[count].point, points[0]) <= limit
+    and gap(lap[0].heading, lap[count].heading) <= limit
+}
+
+// The furthest that a bounce of a lap is from its point, or that its last heading is from its
+// first.
+fn worst_miss_of(lap: [Bounce], points: [Vector]) -> F64 {
+  proved require points.size > 0 and lap.size == points.size + 1
+  claim every limit: F64 { (result <= limit) == keeps_within(lap, points, limit) }
+
+  last = lap[points.size]
+  var worst = max(last.point.distance_to(points[0]), lap[0].heading.distance_to(last.heading))
+  for step, point in points {
+    invariant every limit: F64 {
+      (worst <= limit)
+        == (gap(last.point, points[0]) <= limit
+          and gap(lap[0].heading, last.heading) <= limit
+          and every earlier in 0..step { gap(lap[earlier].point, points[earlier]) <= limit })
+    }
+
+    worst = max(worst, lap[step].point.distance_to(point))
+  }
+
+  worst
 }
 
 // The index and the angle of the bounce that's nearest to square on, which makes the best shot.
@@ -95,13 +121,17 @@ pub fn Cycle.turns(self) -> Int {
   min(turns, @phases.size - turns)
 }
 
+spec fn coincide(one: Vector, other: Vector) -> Bool {
+  (one.x - other.x).abs() <= 1e-4 and (one.y - other.y).abs() <= 1e-4
+}
+
 // Whether two lists of points are one path, started from any bounce and run in either direction.
 pub fn is_same_path(one: [Vector], other: [Vector]) -> Bool {
   claim result
     == (one.size == other.size and any start in 0..one.size {
-      (every step in 0..one.size { is_same_place(one[step], other[(start + step) % one.size]) })
+      (every step in 0..one.size { coincide(one[step], other[(start + step) % one.size]) })
         or (every step in 0..one.size {
-          is_same_place(one[step], other[(start + one.size - step) % one.size])
+          coincide(one[step], other[(start + one.size - step) % one.size])
         })
     })
 
@@ -116,9 +146,7 @@ pub fn is_same_path(one: [Vector], other: [Vector]) -> Bool {
 // Whether the path is just a shorter one, run several times.
 pub fn is_repeat(points: [Vector]) -> Bool {
   claim result == any start in 1..points.size {
-    every step in 0..points.size {
-      is_same_place(points[step], points[(start + step) % points.size])
-    }
+    every step in 0..points.size { coincide(points[step], points[(start + step) % points.size]) }
   }
 
   for start in 1..points.size {
@@ -145,6 +173,8 @@ fn matches_backward(one: [Vector], other: [Vector], start: Size) -> Bool {
 }
 
 fn is_same_place(one: Vector, other: Vector) -> Bool {
+  claim result == coincide(one, other)
+
   (one.x - other.x).abs() <= same_place and (one.y - other.y).abs() <= same_place
 }
 
@@ -154,4 +184,15 @@ pub proof fn a_restarted_path_is_the_same(path: [Vector], restarted: [Vector], s
   require every step in 0..path.size { restarted[(start + step) % path.size] == path[step] }
   require every point in path { point.x.abs() <= 10.0 and point.y.abs() <= 10.0 }
   claim is_same_path(path, restarted)
+}
+
+// The opposite harm: a path is hidden as a copy of a listed one, though it keeps a pixel or more
+// away from one of that one's bounces.
+pub proof fn a_path_that_misses_a_bounce_is_new(listed: [Vector], path: [Vector], step: Size) {
+  require step < listed.size
+  require every point in path {
+    (listed[step].x - point.x).abs() >= 0.005 or (listed[step].y - point.y).abs() >= 0.005
+  }
+
+  claim not is_same_path(listed, path)
 }

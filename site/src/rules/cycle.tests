@@ -35,7 +35,7 @@ test "a ball that comes back to its place with another heading hasn't closed its
   shot = Shot.near(0.25, 180.0 - back.degrees())
   points = phases.map(phase => wall.curve.at(phase).point)
   expect shot.start(wall).path(wall, 2)[2].point.distance_to(points[0]) < 1e-9
-  expect not Cycle { shot, points, phases, trace: 0.0, worst_miss: 0.0 }.closes_on(wall)
+  claim not Cycle { shot, points, phases, trace: 0.0, worst_miss: 0.0 }.closes_on(wall)
 }
 
 test "a path with no bounces, or one that stays put, is refused" {
@@ -52,6 +52,15 @@ test "a path is the same from any bounce and in either direction, but not in ano
   expect is_same_path(path, points_at([2, 1, 5, 4, 3]))
   expect not is_same_path(path, points_at([1, 3, 5, 2, 4]))
   expect not is_same_path(path, points_at([1, 2, 3, 4, 6]))
+}
+
+test "a bounce may be out by just under 1e-4 in the same path, and no more" {
+  (path, index) = (points_at([1, 2, 3]), each(0..3))
+  way = each(Vector { x: 1.0 }, Vector { x: -1.0 }, Vector { y: 1.0 }, Vector { y: -1.0 })
+  var near = copy path, far = copy path
+  near[index] += way * 0.99e-4
+  far[index] += way * 1.01e-4
+  expect is_same_path(path, near) and not is_same_path(path, far)
 }
 
 test "a path that's run twice is a repeat, but one that doubles back isn't" {

@@ -11,6 +11,12 @@ pub fn Vector.cross(self, other: Vector) -> F64 { @x * other.y - @y * other.x }
 pub fn Vector.length(self) -> F64 { (@x * @x + @y * @y).sqrt() }
 pub fn Vector.distance_to(self, other: Vector) -> F64 { (other - self).length() }
 
+// The distance between two points, as claims measure it.
+pub spec fn gap(one: Vector, other: Vector) -> F64 {
+  (across, up) = (other.x - one.x, other.y - one.y)
+  (across * across + up * up).sqrt()
+}
+
 // The angle of the turn to the left that leads to `other`, from -pi to pi.
 pub fn Vector.angle_to(self, other: Vector) -> F64 { @cross(other).atan2(@dot(other)) }
 
