@@ -1,6 +1,6 @@
 // Ways to change a wall. Each goes as far as it can while the wall is still fit to play on.
 import ./curve { Handles, handle_count, handles_along, phase_of_handle }
-import ./vector { Vector }
+import ./vector { Vector, gap }
 import ./wall { Wall }
 
 pub type Handle = Int where 0 <= it < handle_count
@@ -47,9 +47,13 @@ pub fn eased(wall: Wall, percent: Percent) -> Wall {
 
 // Whether the wall is an ellipse already, so that easing it would change nothing.
 pub fn is_ellipse(wall: Wall) -> Bool {
+  claim result == every index, handle in wall.handles {
+    gap(handle, wall.curve.ellipse().at(phase_of_handle(index)).point) <= 1e-9
+  }
+
   ellipse = wall.curve.ellipse()
   for index, point in wall.handles {
-    if point.distance_to(ellipse.at(phase_of_handle(index)).point) > 1e-9 { return false }
+    if not (point.distance_to(ellipse.at(phase_of_handle(index)).point) <= 1e-9) { return false }
   }
 
   true

@@ -29,6 +29,16 @@ test "stretching a circle makes an ellipse, and pulling it doesn't" {
   expect not is_ellipse(pull(Shape.circle.wall(), 1, Vector { x: 0.8, y: 0.7 }).wall)
 }
 
+// An ellipse can take up three eighths of one handle's move, so the rest is how far out it is.
+test "a wall stops being an ellipse when any handle is 1e-9 from one" {
+  (handle, way) = (each(0..8), each(Vector { x: 1.0 }, Vector { y: -1.0 }))
+  for (error, is_still_one) in [(0.9e-9, true), (1.1e-9, false)] {
+    var handles = Shape.ellipse.wall().handles
+    handles[handle] += way * (error * 8.0 / 5.0)
+    expect is_ellipse(Wall.through(handles) else panic("it's all but an ellipse")) == is_still_one
+  }
+}
+
 test "easing takes out a share of the bends" {
   for (percent, x) in [(0, 1.04), (30, 1.07), (100, 1.14)] {
     expect eased(Shape.plectrum.wall(), percent).handles[0].x.is_near(x, 1e-12)

@@ -63,11 +63,17 @@ pub fn Curve.at(self, phase: F64) -> Spot {
 
 // Spots at even steps of the phase, beginning at 0.
 pub fn Curve.sample(self, count: Size) -> List<Spot> {
+  claim result.size == count
+  claim every step, spot in result { identical(spot, @at(tau * F64(step) / F64(count))) }
+
   List.filled_by(count, step => @at(tau * F64(step) / F64(count)))
 }
 
 // The ellipse that's left when the curve's bends are taken out.
 pub fn Curve.ellipse(self) -> Curve {
+  claim identical(result.center, @center) and identical(result.waves[0], @waves[0])
+  claim every index in 1..wave_count { result.waves[index] == Wave {} }
+
   var waves = [Wave {}; wave_count]
   waves[0] = @waves[0]
   Curve { center: @center, waves }

@@ -20,12 +20,14 @@ pub type Wall {
   // The distance along the wall to each sample, and lastly back to the start.
   distances: List<F64>,
 }
+  claim identical(@curve, Curve.through(@handles))
   // No wall exists that hasn't passed the test.
   claim is_playable(@curve)
 
 // Gives none if the curve through the handles isn't fit to play on.
 pub fn Wall.through(handles: Handles) -> Wall? {
   claim (result is none) == not is_playable(Curve.through(handles))
+  claim if result is some(wall) { identical(wall.handles, handles) }
 
   curve = Curve.through(handles)
   if not is_playable(curve) { return none }
@@ -33,9 +35,35 @@ pub fn Wall.through(handles: Handles) -> Wall? {
 }
 
 // The curve's ellipse has to be an oval too, so that any wall can be relaxed into its ellipse.
-pub fn is_playable(curve: Curve) -> Bool { is_oval(curve) and is_oval(curve.ellipse()) }
+pub fn is_playable(curve: Curve) -> Bool {
+  claim result == (make_an_oval(curve.sample(256)) and make_an_oval(curve.ellipse().sample(256)))
+
+  is_oval(curve) and is_oval(curve.ellipse())
+}
+
+// What's asked of a wall's samples. It has its own numbers, so changing the code's breaks a proof.
+spec fn make_an_oval(spots: [Spot]) -> Bool {
+  opaque
+  (every spot in spots { spot.point.x.abs() <= 1.84 and spot.point.y.abs() <= 1.19 })
+    and (every spot in spots { spot.curvature() <= 25.0 })
+    and turn_left_evenly(spots)
+    and range_list(0, spots.size).count(index => bottoms_out(spots, index)) == 1
+}
+
+spec fn turn_left_evenly(spots: [Spot]) -> Bool {
+  (any spot in spots { spot.turning() > 0.0 }) and every spot in spots {
+    every other in spots { spot.turning() >= other.turning() * 0.01 }
+  }
+}
+
+spec fn bottoms_out(spots: [Spot], index: Int) -> Bool {
+  0 <= index < spots.size
+    and spots[index].velocity.y < 0.0 <= spots[(index + 1) % spots.size].velocity.y
+}
 
 fn is_oval(curve: Curve) -> Bool {
+  claim result == make_an_oval(curve.sample(256))
+
   spots = curve.sample(sample_count)
   spots.all(is_in_reach) and spots.all(is_blunt) and always_turns_left(spots) and laps(spots) == 1
 }
@@ -47,6 +75,8 @@ fn is_in_reach(spot: Spot) -> Bool {
 fn is_blunt(spot: Spot) -> Bool { spot.curvature() <= 1.0 / tightest_radius }
 
 fn always_turns_left(spots: [Spot]) -> Bool {
+  claim result == turn_left_evenly(spots)
+
   most = spots.map(spot => spot.turning()).max() else return false
   most > 0.0 and spots.all(spot => spot.turning() >= most * least_share_of_turning)
 }
@@ -54,6 +84,8 @@ fn always_turns_left(spots: [Spot]) -> Bool {
 // How often the curve goes from falling to rising. One with an inner loop does that twice, though
 // it turns left all the way.
 fn laps(spots: [Spot]) -> Int {
+  claim result == range_list(0, spots.size).count(index => bottoms_out(spots, index))
+
   var count = 0
   for index, spot in spots {
     if spot.velocity.y < 0.0 and spots[(index + 1) % spots.size].velocity.y >= 0.0 { count += 1 }

@@ -34,6 +34,19 @@ test "a wall that's too large, too sharp, clockwise or no curve at all is refuse
   expect Wall.through(ellipse(F64.nan(), 1.0)) is none
 }
 
+// An ellipse's tightest radius is b² / a. A limaçon's least turning, over its greatest, is
+// (1 - 6k + 8k²) / (1 + 6k + 8k²), which is a hundredth when its bulge k is 0.23641.
+test "a wall is allowed just inside each limit, and refused just outside it" {
+  (inside, outside) = each(
+    (ellipse(1.8399, 1.0), ellipse(1.8401, 1.0)),
+    (ellipse(1.0, 1.1899), ellipse(1.0, 1.1901)),
+    (ellipse(1.0, 0.2001), ellipse(1.0, 0.1999)),
+    (limacon(0.2364), limacon(0.2365)),
+  )
+
+  expect Wall.through(inside) is not none and Wall.through(outside) is none
+}
+
 test "an ellipse has the length that the tables give" {
   expect Shape.circle.wall().length().is_near(tau, 1e-12)
   expect Shape.ellipse.wall().length().is_near(7.932719794645295, 1e-9)
