@@ -1,6 +1,7 @@
 // The list of closed paths that the page shows. Anything may propose a path, and this decides.
 import ./bending { is_ellipse }
 import ./cycle { Cycle, Period, is_repeat, is_same_path }
+import ./polygon { doubt_in_trace, trace_round }
 import ./vector { Vector }
 import ./wall { Wall }
 
@@ -11,6 +12,8 @@ pub type Catalog {
 }
   // Every path has been retraced on this very wall.
   claim every cycle in @cycles { cycle.closes_on(@wall) }
+  // All that's shown of it was worked out on this wall too.
+  claim every cycle in @cycles { cycle.is_measured_on(@wall) and cycle.is_labeled_on(@wall) }
   // It has the chosen number of bounces, and doesn't close sooner.
   claim every cycle in @cycles { cycle.points.size == @period and not is_repeat(cycle.points) }
   // No path is listed twice.
@@ -33,14 +36,20 @@ pub type Catalog {
     }
   }
 
+// It's a later state of the same list: its wall and its period are the same, and its paths have
+// kept their places.
+pub spec fn Catalog.grew_from(self, earlier: Catalog) -> Bool {
+  identical(@wall, earlier.wall)
+    and @period == earlier.period
+    and @cycles.size >= earlier.cycles.size
+    and every index, cycle in earlier.cycles { identical(@cycles[index], cycle) }
+}
+
 pub fn Catalog.new(wall: Wall, period: Period) -> Catalog { Catalog { wall, period, cycles: [] } }
 
 // Lists the path that bounces at these phases, if it really closes and is new.
 pub fn Catalog.propose(edit self, phases: [F64]) {
-  // The paths that were listed keep their places.
-  claim identical(@wall, old @wall) and @period == old @period
-  claim old @cycles.size <= @cycles.size <= old @cycles.size + 1
-  claim every index, cycle in old @cycles { identical(@cycles[index], cycle) }
+  claim @grew_from(old self) and @cycles.size <= old @cycles.size + 1
 
   if phases.size != @period { return }
 
@@ -50,6 +59,35 @@ pub fn Catalog.propose(edit self, phases: [F64]) {
   if @is_known(cycle.points) { return }
   if @cycles.any(listed => are_one_family(listed, cycle)) { return }
   @cycles.push(cycle)
+}
+
+// The harm to avoid: a path is called stable or unstable, and rounding could have made it so.
+pub proof fn no_label_is_in_doubt(catalog: Catalog, index: Size) {
+  require index < catalog.cycles.size
+
+  spec cycle = catalog.cycles[index]
+  spec trace = trace_round(catalog.wall, cycle.phases)
+  spec doubt = doubt_in_trace(catalog.wall, cycle.phases)
+  claim if cycle.stability() == :stable {
+    -2.0 < trace < 2.0 and doubt is some(error) and 2.0 - trace.abs() > error
+  }
+
+  claim if cycle.stability() == :unstable {
+    trace.abs() > 2.0 and doubt is some(error) and trace.abs() - 2.0 > error
+  }
+}
+
+// The opposite harm: a path is called neutral, though its trace is clearly on one side.
+pub proof fn no_clear_label_is_withheld(catalog: Catalog, index: Size, error: F64) {
+  require index < catalog.cycles.size and (catalog.period == 2 or not is_ellipse(catalog.wall))
+
+  spec cycle = catalog.cycles[index]
+  spec trace = trace_round(catalog.wall, cycle.phases)
+
+  require doubt_in_trace(catalog.wall, cycle.phases) == some(error)
+
+  claim if trace.abs() <= 1.999999 and 2.0 - trace.abs() > error { cycle.stability() == :stable }
+  claim if trace.abs() >= 2.000001 and trace.abs() - 2.0 > error { cycle.stability() == :unstable }
 }
 
 // Whether a path is listed already, or is just a shorter one repeated.

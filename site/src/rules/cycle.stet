@@ -1,5 +1,6 @@
 // A closed path, and the tests that it has to pass to be listed.
 import math { tau }
+import ./bending { is_ellipse }
 import ./bounce { Bounce, Shot }
 import ./families { has_families }
 import ./polygon { doubt_in_trace, trace_round }
@@ -28,6 +29,7 @@ pub type Cycle {
 // Gives the cycle that bounces at these phases, if a real ball that's sent along it does so too.
 pub fn Cycle.retraced(wall: Wall, proposed: [F64]) -> Cycle? {
   claim if result is some(cycle) { cycle.closes_on(wall) and cycle.points.size == proposed.size }
+  claim if result is some(cycle) { cycle.is_measured_on(wall) and cycle.is_labeled_on(wall) }
 
   (first, degrees) = try steepest_bounce(wall, proposed)
   phases = List.filled_by(proposed.size, step => proposed[(first + step) % proposed.size])
@@ -48,6 +50,23 @@ fn trusted_trace(wall: Wall, phases: [F64]) -> F64 {
 // A ball that's given the cycle's shot meets each of its points, and then sets off as it first did.
 // Like the other spec functions, this has its own numbers, so changing the code's breaks a proof.
 pub spec fn Cycle.closes_on(self, wall: Wall) -> Bool { @closes_within(wall, 1e-6) }
+
+// Its points are the wall's own at its phases, and its worst miss is just what the retraced ball's
+// was.
+pub spec fn Cycle.is_measured_on(self, wall: Wall) -> Bool {
+  opaque
+  @phases.size == @points.size
+    and (every step, phase in @phases { identical(@points[step], wall.curve.at(phase).point) })
+    and every limit: F64 { (@worst_miss <= limit) == @closes_within(wall, limit) }
+}
+
+// An ellipse's families have a trace of 2. Any other path's was worked out on this wall, and has
+// been through the rule for doubt.
+pub spec fn Cycle.is_labeled_on(self, wall: Wall) -> Bool {
+  if @phases.size >= 3 and is_ellipse(wall) { return @trace == 2.0 }
+  doubt = doubt_in_trace(wall, @phases) else F64.infinity()
+  identical(@trace, beyond_doubt(trace_round(wall, @phases), doubt))
+}
 
 spec fn Cycle.closes_within(self, wall: Wall, limit: F64) -> Bool {
   keeps_within(@shot.start(wall).path(wall, @points.size), @points, limit)

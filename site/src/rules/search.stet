@@ -21,6 +21,8 @@ const longest_step = 0.3
 
 // Adds all the paths that can be found.
 pub fn search(take catalog: Catalog) -> Catalog {
+  claim result.grew_from(old catalog)
+
   try_each(edit catalog, stars(catalog.period))
   if has_families(catalog.wall, catalog.period) {
     try_each(edit catalog, family_members(catalog.wall, catalog.period))
@@ -36,6 +38,8 @@ pub fn search(take catalog: Catalog) -> Catalog {
 }
 
 fn try_each(edit catalog: Catalog, guesses: [List<F64>]) {
+  claim catalog.grew_from(old catalog)
+
   for guess in guesses {
     if settle(catalog.wall, guess) is some(phases) { catalog.propose(phases) }
   }
@@ -43,6 +47,8 @@ fn try_each(edit catalog: Catalog, guesses: [List<F64>]) {
 
 // Adds the path that a cycle of a slightly different wall has turned into, if it's still there.
 pub fn carried_over(take catalog: Catalog, cycle: Cycle) -> Catalog {
+  claim result.grew_from(old catalog)
+
   phases = settle(catalog.wall, cycle.phases) else return catalog
   for index, phase in phases {
     if (phase - cycle.phases[index]).abs() > longest_step { return catalog }

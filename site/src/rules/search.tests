@@ -2,6 +2,7 @@ import math { pi }
 import ./bending { eased, is_ellipse }
 import ./bounce { Bounce }
 import ./curve { handles_along }
+import ./hard_walls { Tug, mangled }
 import ./shapes { Shape }
 import ./vector { Vector }
 
@@ -75,6 +76,53 @@ test "a nudged ball stays by a stable path, and leaves an unstable one" {
   expect cycles.size >= 2
   for cycle in cycles {
     expect (furthest_stray(shape.wall(), cycle) < 1e-3) == (cycle.stability() == :stable)
+  }
+}
+
+// What one real bounce does to a small change in a shot's phase, which is x, and its angle, which
+// is y. Two sizes of change are combined, since a sensitive path would magnify the error of either
+// alone.
+fn carried_by_real_shots(wall: Wall, phase: F64, angle: F64, change: Vector) -> Vector {
+  scale = 2e-5 / change.length()
+  small = spread_of_two_shots(wall, phase, angle, change * scale)
+  large = spread_of_two_shots(wall, phase, angle, change * (2.0 * scale))
+  (small * 8.0 - large) / (12.0 * scale)
+}
+
+fn spread_of_two_shots(wall: Wall, phase: F64, angle: F64, change: Vector) -> Vector {
+  ahead = Bounce.leaving(wall, phase + change.x, angle + change.y).next(wall)
+  behind = Bounce.leaving(wall, phase - change.x, angle - change.y).next(wall)
+  Vector { x: (ahead.phase - behind.phase).sin().asin(), y: ahead.angle() - behind.angle() }
+}
+
+type ShortPeriod = Int where 2 <= it <= 5
+
+// The claims tie each figure to the function that works it out. This goes by real shots instead.
+test "on any wall, a listed path has equal angles, and the trace and rotation that are shown" (
+  shape: Shape,
+  tugs: [Tug; 4],
+  period: ShortPeriod,
+) {
+  set_time_limit(120s)
+  wall = mangled(shape, tugs)
+  cycles = search(Catalog(wall, period)).cycles
+  expect not cycles.is_empty()
+  for cycle in cycles {
+    var moved = Vector { x: 1.0 }, turned = Vector { y: 1.0 }, largest_change = 1.0, swept = 0.0
+    for step, point in cycle.points {
+      (phase, tangent) = (cycle.phases[step], wall.curve.at(cycle.phases[step]).velocity)
+      angle = tangent.angle_to(cycle.points[(step + 1) % period] - point)
+      arriving = point - cycle.points[(step + period - 1) % period]
+      expect angle > 0.0 and arriving.angle_to(tangent).is_near(angle, 1e-9)
+      moved = carried_by_real_shots(wall, phase, angle, moved)
+      turned = carried_by_real_shots(wall, phase, angle, turned)
+      largest_change = max(largest_change, moved.length() + turned.length())
+      swept += 2.0 * angle
+    }
+
+    // A change may swell and shrink again within a lap, and the shots' own errors go by its square.
+    expect cycle.trace.is_near(moved.x + turned.y, 1e-8 * largest_change * largest_change)
+    expect F64(cycle.turns()).is_near(min(swept / tau, F64(period) - swept / tau), 1e-9)
   }
 }
 

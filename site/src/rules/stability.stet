@@ -51,8 +51,9 @@ pub fn beyond_doubt(trace: F64, doubt: F64) -> F64 {
   claim if Stability.of_trace(result) == :stable { 2.0 - trace.abs() > doubt }
   claim if Stability.of_trace(result) == :unstable { trace.abs() - 2.0 > doubt }
 
-  // A trace that's clear of the doubt is left alone.
+  // A trace that's clear of the doubt is left alone, and no other number is ever made up.
   claim if 2.0 - trace.abs() > doubt or trace.abs() - 2.0 > doubt { result == trace }
+  claim result == trace or result.abs() == 2.0
 
   if 2.0 - trace.abs() > doubt or trace.abs() - 2.0 > doubt { return trace }
   if (trace - 2.0).abs() > doubt { -2.0 } else { 2.0 }

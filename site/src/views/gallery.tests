@@ -110,6 +110,10 @@ test "an unstable path's figures agree with each other" {
   expect (tab.texts(css("dd sup"))[0].to_int() else 0) <= -12
 }
 
+test "the power of ten that's shown is never less than the miss" {
+  expect [0.0, 2e-15, 9e-13, 1.1e-12, 1e-6].map(power_above) == [-15, -14, -12, -11, -6]
+}
+
 fn neutral_cards(lengths: Str) -> List<Text> {
   lengths.words().list().map(length => "Neutral length {length}")
 }
