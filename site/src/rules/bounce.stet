@@ -70,7 +70,9 @@ pub fn Bounce.next(self, wall: Wall) -> Bounce {
   claim @heading.cross(result.point - @point).abs() < 1e-9
   claim @heading.dot(result.point - @point) > 1e-9
   claim result.tangent.cross(result.heading) > 0.0
-  claim @point.distance_to(result.point) > 0.0
+  claim @point.distance_to(result.point) > 0.0 by {
+    a_point_ahead_is_apart(@point, @heading, result.point)
+  }
 
   phase = @landing_phase(wall).floor_mod(tau)
   spot = wall.curve.at(phase)
@@ -85,6 +87,11 @@ pub fn Bounce.next(self, wall: Wall) -> Bounce {
   }
 
   Bounce { phase, point: spot.point, tangent, heading, curvature: spot.curvature() }
+}
+
+proof fn a_point_ahead_is_apart(from: Point, heading: Direction, to: Point) {
+  require heading.dot(to - from) > 1e-9
+  claim from.distance_to(to) > 0.0
 }
 
 // This bounce, and the `count` that follow it.

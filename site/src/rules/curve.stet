@@ -1,6 +1,7 @@
 // The smooth closed curve through eight handles. It's a short Fourier series, so it has no joints,
 // and handles that are evenly spread round a circle or an ellipse give exactly that shape.
 import math { tau }
+import ./interval { Interval, Patch }
 import ./vector { Vector }
 
 pub const handle_count = 8
@@ -45,20 +46,70 @@ pub fn Curve.through(handles: Handles) -> Curve {
   Curve { center, waves }
 }
 
-pub fn Curve.at(self, phase: F64) -> Spot {
-  (first_cos, first_sin) = (phase.cos(), phase.sin())
-  var cos = first_cos, sin = first_sin, order = 1.0
+// A phase's cosine and sine, which go round like the hand of a clock.
+pub fn hand_at(phase: F64) -> Vector { Vector { x: phase.cos(), y: phase.sin() } }
+
+pub fn Curve.at(self, phase: F64) -> Spot { @toward(hand_at(phase)) }
+
+// This has only sums and products, so a proof can follow it.
+pub fn Curve.toward(self, hand: Vector) -> Spot {
+  var multiple = hand, order = 1.0
   var point = @center, velocity = Vector {}, acceleration = Vector {}
   for wave in @waves {
-    term = wave.cosine * cos + wave.sine * sin
+    term = wave.cosine * multiple.x + wave.sine * multiple.y
     point += term
-    velocity += (wave.sine * cos - wave.cosine * sin) * order
+    velocity += (wave.sine * multiple.x - wave.cosine * multiple.y) * order
     acceleration -= term * (order * order)
-    (cos, sin) = (cos * first_cos - sin * first_sin, sin * first_cos + cos * first_sin)
+    multiple = multiple.turned_by(hand)
     order += 1.0
   }
 
   Spot { point, velocity, acceleration }
+}
+
+// Bounds on the turning for a whole patch of hands. It takes the steps of `toward`, in their order.
+pub fn Curve.turning_over(self, hands: Patch) -> Interval {
+  claim every hand: Vector {
+    if hands.has(hand) { result.has(@toward(hand).turning()) }
+  }
+
+  var multiple = hands, order = 1.0
+  zero = Interval { low: 0.0, high: 0.0 }
+  var velocity = Patch { x: zero, y: zero }, acceleration = Patch { x: zero, y: zero }
+  for done, wave in @waves {
+    invariant every hand: Vector {
+      if hands.has(hand) {
+        identical(order, Curve.toward.given(self, hand).after(done).order)
+      }
+    }
+
+    invariant every hand: Vector {
+      if hands.has(hand) {
+        multiple.has(Curve.toward.given(self, hand).after(done).multiple)
+      }
+    }
+
+    invariant every hand: Vector {
+      if hands.has(hand) {
+        velocity.has(Curve.toward.given(self, hand).after(done).velocity)
+      }
+    }
+
+    invariant every hand: Vector {
+      if hands.has(hand) {
+        acceleration.has(Curve.toward.given(self, hand).after(done).acceleration)
+      }
+    }
+
+    (cos, sin) = (multiple.x, multiple.y)
+    term = cos.along(wave.cosine).plus(sin.along(wave.sine))
+    velocity = velocity.plus(cos.along(wave.sine).minus(sin.along(wave.cosine)).scaled(order))
+    acceleration = acceleration.minus(term.scaled(order * order))
+    multiple = multiple.turned_by(hands)
+    order += 1.0
+  }
+
+  velocity.cross(acceleration)
 }
 
 // Spots at even steps of the phase, beginning at 0.

@@ -35,3 +35,17 @@ test "a bent ellipse remembers its ellipse" {
   bent = handles_along(phase => on_ellipse(phase) + Vector { y: 0.1 * (3.0 * phase).sin() })
   expect Curve.through(bent).ellipse().at(0.3).point.distance_to(on_ellipse(0.3)) < 1e-14
 }
+
+test "the bounds on the turning close in as the patch shrinks" (
+  coordinates: [(i8, i8); handle_count],
+  tenths: i8,
+) {
+  (curve, phase) = (Curve.through(handles_from(coordinates)), F64(tenths) / 10.0)
+  hand = hand_at(phase)
+  bounds = curve.turning_over(Patch {
+    x: Interval { low: hand.x - 1e-9, high: hand.x + 1e-9 },
+    y: Interval { low: hand.y - 1e-9, high: hand.y + 1e-9 },
+  })
+
+  expect bounds.low <= curve.at(phase).turning() <= bounds.high <= bounds.low + 1e-5
+}

@@ -27,6 +27,11 @@ pub fn Vector.turned(self, radians: F64) -> Vector {
   self * radians.cos() + @left() * radians.sin()
 }
 
+// The same turn, where `hand` holds the angle's cosine and sine.
+pub fn Vector.turned_by(self, hand: Vector) -> Vector {
+  Vector { x: @x * hand.x - @y * hand.y, y: @y * hand.x + @x * hand.y }
+}
+
 // A vector whose length is 1, as nearly as rounding allows.
 pub type Direction = Vector
   where it.x.abs() <= 1.001 and it.y.abs() <= 1.001 and (it.dot(it) - 1.0).abs() <= 1e-14
