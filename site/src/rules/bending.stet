@@ -1,7 +1,7 @@
 // Ways to change a wall. Each goes as far as it can while the wall is still fit to play on.
-import ./curve { Handles, handle_count, handles_along, phase_of_handle }
+import ./curve { Curve, Handles, handle_count, handles_along, phase_of_handle }
 import ./vector { Vector, gap }
-import ./wall { Wall }
+import ./wall { Wall, is_playable }
 
 pub type Handle = Int where 0 <= it < handle_count
 pub type Percent = Int where 0 <= it <= 100
@@ -59,19 +59,17 @@ pub fn is_ellipse(wall: Wall) -> Bool {
   true
 }
 
-// Halves its way to the last good wall on the way to handles that don't make one.
+// Halves its way to the last good wall on the way to handles that don't make one. Making a wall
+// takes longer than testing its samples, so only the last is made.
 fn as_far_as_possible(wall: Wall, goal: Handles) -> Wall {
-  var best = wall, reached = 0.0, step = 0.5
+  var reached = 0.0, step = 0.5
   for _ in 0..12 {
-    if Wall.through(between(wall.handles, goal, reached + step)) is some(further) {
-      best = further
-      reached += step
-    }
-
+    if is_playable(Curve.through(between(wall.handles, goal, reached + step))) { reached += step }
     step /= 2.0
   }
 
-  best
+  if reached == 0.0 { return wall }
+  Wall.through(between(wall.handles, goal, reached)) else wall
 }
 
 fn between(from: Handles, to: Handles, share: F64) -> Handles {

@@ -49,18 +49,18 @@ pub fn Curve.through(handles: Handles) -> Curve {
 // A phase's cosine and sine, which go round like the hand of a clock.
 pub fn hand_at(phase: F64) -> Vector { Vector { x: phase.cos(), y: phase.sin() } }
 
-pub fn Curve.at(self, phase: F64) -> Spot { @toward(hand_at(phase)) }
+pub fn Curve.at(self, phase: F64) -> Spot { @toward(phase.cos(), phase.sin()) }
 
 // This has only sums and products, so a proof can follow it.
-pub fn Curve.toward(self, hand: Vector) -> Spot {
-  var multiple = hand, order = 1.0
+pub fn Curve.toward(self, first_cos: F64, first_sin: F64) -> Spot {
+  var cos = first_cos, sin = first_sin, order = 1.0
   var point = @center, velocity = Vector {}, acceleration = Vector {}
   for wave in @waves {
-    term = wave.cosine * multiple.x + wave.sine * multiple.y
+    term = wave.cosine * cos + wave.sine * sin
     point += term
-    velocity += (wave.sine * multiple.x - wave.cosine * multiple.y) * order
+    velocity += (wave.sine * cos - wave.cosine * sin) * order
     acceleration -= term * (order * order)
-    multiple = multiple.turned_by(hand)
+    (cos, sin) = (cos * first_cos - sin * first_sin, sin * first_cos + cos * first_sin)
     order += 1.0
   }
 
@@ -70,38 +70,41 @@ pub fn Curve.toward(self, hand: Vector) -> Spot {
 // Bounds on the turning for a whole patch of hands. It takes the steps of `toward`, in their order.
 pub fn Curve.turning_over(self, hands: Patch) -> Interval {
   claim every hand: Vector {
-    if hands.has(hand) { result.has(@toward(hand).turning()) }
+    if hands.has(hand) { result.has(@toward(hand.x, hand.y).turning()) }
   }
 
   var multiple = hands, order = 1.0
   zero = Interval { low: 0.0, high: 0.0 }
-  var velocity = Patch { x: zero, y: zero }, acceleration = Patch { x: zero, y: zero }
+  var velocity = Patch { xs: zero, ys: zero }, acceleration = Patch { xs: zero, ys: zero }
   for done, wave in @waves {
     invariant every hand: Vector {
       if hands.has(hand) {
-        identical(order, Curve.toward.given(self, hand).after(done).order)
+        identical(order, Curve.toward.given(self, hand.x, hand.y).after(done).order)
       }
     }
 
     invariant every hand: Vector {
       if hands.has(hand) {
-        multiple.has(Curve.toward.given(self, hand).after(done).multiple)
+        multiple.has(Vector {
+          x: Curve.toward.given(self, hand.x, hand.y).after(done).cos,
+          y: Curve.toward.given(self, hand.x, hand.y).after(done).sin,
+        })
       }
     }
 
     invariant every hand: Vector {
       if hands.has(hand) {
-        velocity.has(Curve.toward.given(self, hand).after(done).velocity)
+        velocity.has(Curve.toward.given(self, hand.x, hand.y).after(done).velocity)
       }
     }
 
     invariant every hand: Vector {
       if hands.has(hand) {
-        acceleration.has(Curve.toward.given(self, hand).after(done).acceleration)
+        acceleration.has(Curve.toward.given(self, hand.x, hand.y).after(done).acceleration)
       }
     }
 
-    (cos, sin) = (multiple.x, multiple.y)
+    (cos, sin) = (multiple.xs, multiple.ys)
     term = cos.along(wave.cosine).plus(sin.along(wave.sine))
     velocity = velocity.plus(cos.along(wave.sine).minus(sin.along(wave.cosine)).scaled(order))
     acceleration = acceleration.minus(term.scaled(order * order))

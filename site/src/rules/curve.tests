@@ -43,8 +43,8 @@ test "the bounds on the turning close in as the patch shrinks" (
   (curve, phase) = (Curve.through(handles_from(coordinates)), F64(tenths) / 10.0)
   hand = hand_at(phase)
   bounds = curve.turning_over(Patch {
-    x: Interval { low: hand.x - 1e-9, high: hand.x + 1e-9 },
-    y: Interval { low: hand.y - 1e-9, high: hand.y + 1e-9 },
+    xs: Interval { low: hand.x - 1e-9, high: hand.x + 1e-9 },
+    ys: Interval { low: hand.y - 1e-9, high: hand.y + 1e-9 },
   })
 
   expect bounds.low <= curve.at(phase).turning() <= bounds.high <= bounds.low + 1e-5

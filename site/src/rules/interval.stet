@@ -70,12 +70,13 @@ fn Interval.halves(self) -> (Interval, Interval) {
   (Interval { low: @low, high: middle }, Interval { low: middle, high: @high })
 }
 
-// A rectangle, which stands for all of the vectors in it.
-pub data Patch { x: Interval, y: Interval }
+// A rectangle, which stands for all of the vectors in it. If its fields were named as a Vector's
+// are, JavaScript engines would give the two one layout, and every bounce would be slower.
+pub data Patch { xs: Interval, ys: Interval }
 
 pub spec fn Patch.has(self, vector: Vector) -> Bool {
   opaque
-  @x.has(vector.x) and @y.has(vector.y)
+  @xs.has(vector.x) and @ys.has(vector.y)
 }
 
 pub fn Patch.plus(self, other: Patch) -> Patch {
@@ -85,7 +86,7 @@ pub fn Patch.plus(self, other: Patch) -> Patch {
     }
   }
 
-  Patch { x: @x.plus(other.x), y: @y.plus(other.y) }
+  Patch { xs: @xs.plus(other.xs), ys: @ys.plus(other.ys) }
 }
 
 pub fn Patch.minus(self, other: Patch) -> Patch {
@@ -95,7 +96,7 @@ pub fn Patch.minus(self, other: Patch) -> Patch {
     }
   }
 
-  Patch { x: @x.minus(other.x), y: @y.minus(other.y) }
+  Patch { xs: @xs.minus(other.xs), ys: @ys.minus(other.ys) }
 }
 
 pub fn Patch.scaled(self, factor: F64) -> Patch {
@@ -103,7 +104,7 @@ pub fn Patch.scaled(self, factor: F64) -> Patch {
     if @has(a) { result.has(a * factor) }
   }
 
-  Patch { x: @x.scaled(factor), y: @y.scaled(factor) }
+  Patch { xs: @xs.scaled(factor), ys: @ys.scaled(factor) }
 }
 
 pub fn Patch.cross(self, other: Patch) -> Interval {
@@ -113,7 +114,7 @@ pub fn Patch.cross(self, other: Patch) -> Interval {
     }
   }
 
-  @x.times(other.y).minus(@y.times(other.x))
+  @xs.times(other.ys).minus(@ys.times(other.xs))
 }
 
 // The vector, scaled by each of these numbers.
@@ -122,7 +123,7 @@ pub fn Interval.along(self, vector: Vector) -> Patch {
     if @has(a) { result.has(vector * a) }
   }
 
-  Patch { x: @scaled(vector.x), y: @scaled(vector.y) }
+  Patch { xs: @scaled(vector.x), ys: @scaled(vector.y) }
 }
 
 pub fn Patch.turned_by(self, hands: Patch) -> Patch {
@@ -133,8 +134,8 @@ pub fn Patch.turned_by(self, hands: Patch) -> Patch {
   }
 
   Patch {
-    x: @x.times(hands.x).minus(@y.times(hands.y)),
-    y: @y.times(hands.x).plus(@x.times(hands.y)),
+    xs: @xs.times(hands.xs).minus(@ys.times(hands.ys)),
+    ys: @ys.times(hands.xs).plus(@xs.times(hands.ys)),
   }
 }
 
@@ -144,11 +145,11 @@ pub fn Patch.halves(self) -> (Patch, Patch) {
     if @has(a) { result.0.has(a) or result.1.has(a) }
   }
 
-  if @x.high - @x.low >= @y.high - @y.low {
-    (left, right) = @x.halves()
-    return (Patch { x: left, y: @y }, Patch { x: right, y: @y })
+  if @xs.high - @xs.low >= @ys.high - @ys.low {
+    (left, right) = @xs.halves()
+    return (Patch { xs: left, ys: @ys }, Patch { xs: right, ys: @ys })
   }
 
-  (lower, upper) = @y.halves()
-  (Patch { x: @x, y: lower }, Patch { x: @x, y: upper })
+  (lower, upper) = @ys.halves()
+  (Patch { xs: @xs, ys: lower }, Patch { xs: @xs, ys: upper })
 }

@@ -10,6 +10,6 @@ expect from(1.0, 2.0).times(from(3.0, 5.0)) == from(3.0, 10.0)
 
 test "a patch is cut across its longer side" {
   (long, short) = (from(0.0, 4.0), from(0.0, 1.0))
-  expect Patch { x: long, y: short }.halves().0 == Patch { x: from(0.0, 2.0), y: short }
-  expect Patch { x: short, y: long }.halves().1 == Patch { x: short, y: from(2.0, 4.0) }
+  expect Patch { xs: long, ys: short }.halves().0 == Patch { xs: from(0.0, 2.0), ys: short }
+  expect Patch { xs: short, ys: long }.halves().1 == Patch { xs: short, ys: from(2.0, 4.0) }
 }

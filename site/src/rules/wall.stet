@@ -1,5 +1,6 @@
 // A wall is a curve that's fit to play on: convex, free of corners, and inside the picture.
 import math { tau }
+import ./convexity { is_shown_convex, turns_left_everywhere }
 import ./curve { Curve, Handles, Spot }
 import ./vector { Vector }
 
@@ -11,7 +12,7 @@ const tightest_radius = 0.04
 
 // `Spot.turning` is a Fourier series of degree 8 at most. By Bernstein's inequality, it can sag
 // between two of 256 samples by only half a percent of its greatest value. So if every sample has
-// a whole percent, then the wall is convex between the samples too.
+// a whole percent, then there's room for `is_shown_convex` to succeed, and to do so quickly.
 const least_share_of_turning = 0.01
 
 pub type Wall {
@@ -23,14 +24,16 @@ pub type Wall {
   claim identical(@curve, Curve.through(@handles))
   // No wall exists that hasn't passed the test.
   claim is_playable(@curve)
+  claim turns_left_everywhere(@curve)
 
 // Gives none if the curve through the handles isn't fit to play on.
 pub fn Wall.through(handles: Handles) -> Wall? {
-  claim (result is none) == not is_playable(Curve.through(handles))
+  spec wanted = Curve.through(handles)
+  claim (result is none) == not (is_playable(wanted) and is_shown_convex(wanted))
   claim if result is some(wall) { identical(wall.handles, handles) }
 
   curve = Curve.through(handles)
-  if not is_playable(curve) { return none }
+  if not (is_playable(curve) and is_shown_convex(curve)) { return none }
   Wall { handles, curve, distances: measure(curve) }
 }
 

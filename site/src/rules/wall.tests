@@ -1,5 +1,6 @@
 import math { pi }
 import ./curve { handles_along }
+import ./hard_walls { Tug, mangled }
 import ./shapes { Shape }
 
 // This family is known to be convex just while `bulge` is under a quarter, and to have an inner
@@ -45,6 +46,40 @@ test "a wall is allowed just inside each limit, and refused just outside it" {
   )
 
   expect Wall.through(inside) is not none and Wall.through(outside) is none
+}
+
+// The curve furthest along a handle's way whose samples pass. No wall is made in finding it.
+fn at_the_limit(start: Handles, tug: Tug) -> Handles {
+  var handles = start, step = Vector { x: F64(tug.x), y: F64(tug.y) } / 100.0
+  for _ in 0..16 {
+    var further = handles
+    further[tug.handle] += step
+    if is_playable(Curve.through(further)) { handles = further }
+    step /= 2.0
+  }
+
+  handles
+}
+
+test "a curve whose samples only just pass is a wall, and keeps its limits between them" (
+  shape: Shape,
+  tugs: [Tug; 3],
+  last: Tug,
+) {
+  set_time_limit(120s)
+  wall = Wall.through(at_the_limit(mangled(shape, tugs).handles, last))
+    else panic("it wasn't shown to be convex")
+
+  spots = wall.curve.sample(2000)
+  most = spots.map(spot => spot.turning()).max() else panic("there are spots")
+  var swept = 0.0
+  for index, spot in spots {
+    expect spot.turning() > 0.005 * most and spot.curvature() < 26.0
+    expect spot.point.x.abs() < 1.841 and spot.point.y.abs() < 1.191
+    swept += spot.velocity.angle_to(spots[(index + 1) % spots.size].velocity)
+  }
+
+  expect swept.is_near(tau, 1e-9)
 }
 
 test "an ellipse has the length that the tables give" {
