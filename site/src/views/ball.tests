@@ -93,6 +93,23 @@ test "a new wall or shot sends the ball back to its start, even while it's pause
   expect tab.is_visible("Bounce 0") and ball_at(tab) == (90, 260)
 }
 
+test "the balls and the trail keep to the wall in play, when Bend has eased it" {
+  // With none of its bends, the plectrum is a circle of radius 1.04, which is 208 in the picture.
+  bend_in_link = each(0, 100)
+  tab = open_blank_tab()
+  tab.set_reduced_motion(true)
+  tab.visit("/?scene=plectrum~{bend_in_link}~0~45~3")
+  if bend_in_link != 0 { tab.type("Bend", "0") }
+  middle = Vector { x: 390.0, y: 260.0 }
+  expect corners_of(tab, "#table .wall").all(at => at.distance_to(middle).is_near(208.0, 0.1))
+  expect ball_at(tab) == (598, 260)
+  expect color_in(tab, "#trail", 494.0, 156.0).a > 0
+    and color_in(tab, "#trail", 610.0, 252.0).a == 0
+  tab.click("Twin")
+  tab.click("Next bounce")
+  expect ball_at(tab) == (390, 52) and center_of(tab, css("#table .twin .ball")) == (390, 52)
+}
+
 test "with no preview, the path is drawn only as the ball gets there" {
   tab = open_circle("0", "45")
   tab.click("Pause")

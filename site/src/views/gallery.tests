@@ -1,5 +1,7 @@
 import test_tabs { BrowserTab, css, open_tab, wait }
-import ../helpers { center_of, corners_of, drag, shot_of }
+import ../helpers { center_of, corners_of, drag, number_in, shot_of }
+import ../rules/search { search }
+import ../rules/shapes { Shape }
 
 with test_tabs
 
@@ -114,6 +116,15 @@ test "the power of ten that's shown is never less than the miss" {
   expect [0.0, 2e-15, 9e-13, 1.1e-12, 1e-6].map(power_above) == [-15, -14, -12, -11, -6]
 }
 
+test "the account gives the chosen path's own worst miss" {
+  catalog = search(Catalog(Shape.pebble.wall(), 5))
+  miss = catalog.cycles[catalog.order()[0]].worst_miss
+  tab = open_paths("Pebble", 5)
+  tab.click(card(1))
+  bound = 10.0.pow(number_in(tab.texts(css("dd sup"))[0]))
+  expect bound / 10.0 < miss <= bound
+}
+
 fn neutral_cards(lengths: Str) -> List<Text> {
   lengths.words().list().map(length => "Neutral length {length}")
 }
@@ -150,6 +161,13 @@ test "a wall that's relaxed into an ellipse lists each family once" {
   wait(100ms)
   expect tab.texts(css(".summary")) == ["5 found: 5 neutral"]
   expect tab.texts(css(".path")) == neutral_cards(relaxed_racetrack)
+}
+
+// A circle's triangle meets it at 60 degrees, and at 120 when it's run backward.
+test "the chart marks a chosen path on the wall in play, when Bend has eased it" {
+  tab = open_link("cushion", 0, 3)
+  tab.click(card(1))
+  for y in [164, 314] { expect tab.count(css(".mark[d*=' {y} m ']")) == 3 }
 }
 
 // These have half-axes of 1.8 and 0.6, and of 1.8 and 0.3.
