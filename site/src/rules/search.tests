@@ -4,6 +4,7 @@ import ./bounce { Bounce }
 import ./curve { handles_along }
 import ./hard_walls { Tug, mangled }
 import ./shapes { Shape }
+import ./stability { Stability }
 import ./vector { Vector }
 
 fn found(shape: Shape, period: Period) -> List<Cycle> {
@@ -168,9 +169,11 @@ fn Ellipse.half_axes(self) -> (F64, F64) {
   (long, least + (long - least) * share(@roundness).powi(2))
 }
 
-fn Ellipse.at(self, phase: F64) -> Vector {
+// Rounding an angle of hundreds of radians would put a real bump in the wall, so it's kept small.
+fn Ellipse.at(self, phase: F64) -> Vector { @at_angle(phase + F64(@first_phase).floor_mod(tau)) }
+
+fn Ellipse.at_angle(self, angle: F64) -> Vector {
   (long, short) = @half_axes()
-  angle = phase + F64(@first_phase)
   Vector { x: long * angle.cos(), y: short * angle.sin() }.turned(F64(@turn)) + Vector { x: 0.5 }
 }
 
@@ -255,6 +258,28 @@ test "no ellipse has a stable or unstable path after a slide that's lost in roun
   set_time_limit(120s)
   cycles = search(Catalog(slid(phase => ellipse.at(phase), 1e-8), period)).cycles
   expect not cycles.is_empty() and cycles.all(cycle => cycle.stability() == :neutral)
+}
+
+// This is the one wall in 10,000 that would get a label if the doubt had no safety factor, or if it
+// didn't allow for rounding in the slopes.
+test "a trace that's barely inside its doubt is neutral" {
+  ellipse = Ellipse { size: 65, roundness: 62, turn: 143, first_phase: 111 }
+  cycles = search(Catalog(slid(phase => ellipse.at(phase), 1e-8), 12)).cycles
+  expect not cycles.is_empty() and cycles.all(cycle => cycle.stability() == :neutral)
+}
+
+// The large angles bump these walls by about 1e-14. Worked out separately to 50 digits, the paths'
+// traces are 1.999978, 1.999984 and 2.686.
+test "a bump that's little more than rounding can still settle a label, and rightly" {
+  (ellipse, period, label) = each<(Ellipse, Period, Stability)>(
+    (Ellipse { size: 149, roundness: 110, turn: 227, first_phase: 219 }, 7, :stable),
+    (Ellipse { size: 19, roundness: 159, turn: 184, first_phase: 129 }, 9, :stable),
+    (Ellipse { size: 255, roundness: 86, turn: 190, first_phase: 139 }, 9, :unstable),
+  )
+
+  wall = slid(phase => ellipse.at_angle(phase + F64(ellipse.first_phase)), 1e-8)
+  labels = search(Catalog(wall, period)).cycles.map(cycle => cycle.stability())
+  expect labels.filter(other => other != :neutral) == [label]
 }
 
 type Digits = Int where 4 <= it <= 8
