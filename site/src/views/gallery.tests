@@ -1,5 +1,5 @@
 import test_tabs { BrowserTab, css, open_tab, wait }
-import ../helpers { center_of, corners_of, drag, number_in, shot_of }
+import ../helpers { center_of, corners_of, drag, shot_of }
 import ../rules/search { search }
 import ../rules/shapes { Shape }
 
@@ -116,13 +116,15 @@ test "the power of ten that's shown is never less than the miss" {
   expect [0.0, 2e-15, 9e-13, 1.1e-12, 1e-6].map(power_above) == [-15, -14, -12, -11, -6]
 }
 
-test "the account gives the chosen path's own worst miss" {
-  catalog = search(Catalog(Shape.pebble.wall(), 5))
-  miss = catalog.cycles[catalog.order()[0]].worst_miss
-  tab = open_paths("Pebble", 5)
-  tab.click(card(1))
-  bound = 10.0.pow(number_in(tab.texts(css("dd sup"))[0]))
-  expect bound / 10.0 < miss <= bound
+test "the account gives each path's own worst miss" {
+  catalog = search(Catalog(Shape.ellipse.wall(), 11))
+  misses = catalog.order().map(index => catalog.cycles[index].worst_miss)
+  expect misses.any(miss => miss > 1e-12)
+  tab = open_paths("Ellipse", 11)
+  for index, miss in misses {
+    tab.click(card(index + 1))
+    expect tab.texts(css("dd sup")) == ["{power_above(miss)}"]
+  }
 }
 
 fn neutral_cards(lengths: Str) -> List<Text> {
