@@ -228,3 +228,9 @@ test "a path that's chosen from the last wall's list, during a search, marks its
   expect tab.has_text(css(".account"), "Neutral.") and tab.count(css(".path")) == 1
   expect tab.count(css(".path[aria-pressed=true]")) == 1
 }
+
+// The plectrum has three corners alike, so each of its four kinds of octagon comes three times.
+test "a slightly bent plectrum lists each of its paths of eight bounces once" {
+  tab = open_link("plectrum", 15, 8)
+  expect tab.texts(css(".summary")) == ["12 found: 6 stable, 6 unstable"]
+}
