@@ -144,16 +144,24 @@ test "paths that lie close together are all found" {
   expect cycles.count(cycle => cycle.trace > 2.0) == 5
 }
 
-// On a table that's nearly round, a polygon's length hardly changes as it slides, so rough answers
-// for one path can be some way apart. This table used to list two of its paths three times.
-test "a nearly round table lists no path twice" {
-  cycles = search(Catalog(eased(Shape.plectrum.wall(), 2), 12)).cycles
+// Whether two cards show one picture, to within two pixels.
+fn has_lookalikes(cycles: [Cycle]) -> Bool {
   for later, one in cycles {
     for other in cycles[..later].filter(earlier => earlier.turns() == one.turns()) {
-      expect one.points.any(point => other.points.all(near => near.distance_to(point) > 0.01))
+      if one.points.all(point => other.points.any(near => near.distance_to(point) <= 0.01)) {
+        return true
+      }
     }
   }
 
+  false
+}
+
+// On a table that's nearly round, a polygon's length hardly changes as it slides, so rough answers
+// for one path can be some way apart.
+test "a nearly round table lists no path twice" {
+  cycles = search(Catalog(eased(Shape.plectrum.wall(), 2), 12)).cycles
+  expect not has_lookalikes(cycles)
   expect cycles.any(cycle => cycle.stability() == :stable)
 }
 
@@ -258,6 +266,17 @@ test "no ellipse has a stable or unstable path after a slide that's lost in roun
   set_time_limit(120s)
   cycles = search(Catalog(slid(phase => ellipse.at(phase), 1e-8), period)).cycles
   expect not cycles.is_empty() and cycles.all(cycle => cycle.stability() == :neutral)
+}
+
+// These slides run from those that are lost in rounding to those that fix each path's place.
+test "no wall that's nearly an ellipse lists a path twice" (
+  ellipse: Ellipse,
+  period: LongPeriod,
+  slide: u8,
+) {
+  set_time_limit(120s)
+  cycles = search(Catalog(slid(phase => ellipse.at(phase), 5e-4 * share(slide)), period)).cycles
+  expect not cycles.is_empty() and not has_lookalikes(cycles)
 }
 
 // This is the one wall in 10,000 that would get a label if the doubt had no safety factor, or if it
