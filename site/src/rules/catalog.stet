@@ -1,9 +1,11 @@
 // The list of closed paths that the page shows. Anything may propose a path, and this decides.
 import ./bending { is_ellipse }
-import ./cycle { Cycle, Period, is_repeat, is_same_path }
+import ./cycle { Cycle, Period, are_one_path, is_repeat, is_same_path, matches }
 import ./polygon { doubt_in_trace, trace_round }
 import ./vector { Vector }
 import ./wall { Wall }
+
+const two_pixels = 0.01
 
 pub type Catalog {
   pub readonly wall: Wall,
@@ -22,6 +24,11 @@ pub type Catalog {
       not is_same_path(@cycles[earlier].points, @cycles[later].points)
     }
   }
+  // Nor are two answers that may be for one path, given how far out each of them may be.
+  claim every cycle in @cycles { cycle.is_blurred_on(@wall) }
+  claim every later in 0..@cycles.size {
+    every earlier in 0..later { not may_be_one_path(@cycles[earlier], @cycles[later]) }
+  }
   // By Poncelet's theorem, an ellipse's paths come in families, apart from its two axes. They're
   // all neutral, and a family is known by its rotation and its length, so each is listed once.
   claim if @period >= 3 and is_ellipse(@wall) {
@@ -35,6 +42,14 @@ pub type Catalog {
       }
     }
   }
+
+spec fn may_be_one_path(one: Cycle, other: Cycle) -> Bool {
+  blur = one.blur + other.blur
+  reach = if one.stability() == other.stability() { blur } else { min(blur, 0.01) }
+  one.turns() == other.turns()
+    and one.length().is_near(other.length(), 1e-7)
+    and are_one_path(one.points, other.points, reach)
+}
 
 // It's a later state of the same list: its wall and its period are the same, and its paths have
 // kept their places.
@@ -57,7 +72,7 @@ pub fn Catalog.propose(edit self, phases: [F64]) {
   if @is_known(phases.map(phase => @wall.curve.at(phase).point)) { return }
   cycle = Cycle.retraced(@wall, phases) else return
   if @is_known(cycle.points) { return }
-  if @cycles.any(listed => are_one_family(listed, cycle)) { return }
+  if @cycles.any(listed => share_a_card(listed, cycle)) { return }
   @cycles.push(cycle)
 }
 
@@ -96,12 +111,28 @@ fn Catalog.is_known(self, points: [Vector]) -> Bool {
 }
 
 // In a circle or an ellipse, a closed path can slide round the wall without changing its length.
-// One path stands for each of those endless families.
-pub fn are_one_family(one: Cycle, other: Cycle) -> Bool {
-  one.stability() == :neutral
-    and other.stability() == :neutral
-    and one.turns() == other.turns()
-    and one.length().is_near(other.length(), 1e-7)
+// One path stands for each of those endless families. On a wall that's nearly one, a path can still
+// slide as far as its blur.
+pub fn share_a_card(one: Cycle, other: Cycle) -> Bool {
+  claim if may_be_one_path(one, other) { result }
+
+  // Only neutral paths share a card when they can be told apart.
+  claim if result and (one.stability() != :neutral or other.stability() != :neutral) {
+    may_be_one_path(one, other)
+  }
+
+  if not (one.length().is_near(other.length(), 1e-7) and one.turns() == other.turns()) {
+    return false
+  }
+
+  blur = one.blur + other.blur
+
+  // An answer that's too rough to have a label mustn't hide one that has, unless they look alike.
+  if one.stability() != other.stability() {
+    return matches(one.points, other.points, min(blur, two_pixels))
+  }
+
+  one.stability() == :neutral or matches(one.points, other.points, blur)
 }
 
 // The cycles' indexes, with the stable ones first, and then from the shortest to the longest.

@@ -3,7 +3,7 @@ import math { tau }
 import ./bending { is_ellipse }
 import ./bounce { Bounce, Shot }
 import ./families { has_families }
-import ./polygon { doubt_in_trace, trace_round }
+import ./polygon { doubt_in_place, doubt_in_trace, trace_round }
 import ./stability { Stability, beyond_doubt }
 import ./vector { Vector, gap }
 import ./wall { Wall }
@@ -17,6 +17,9 @@ pub const tolerance = 1e-6
 // Two bounces that are this close, which is far less than a pixel, are at the same place.
 const same_place = 1e-4
 
+// The doubt in a path's place is worked out to first order, so it means nothing beyond this.
+const widest_blur = 0.2
+
 pub type Cycle {
   // This shot runs through the points in order.
   pub readonly shot: Shot,
@@ -24,12 +27,16 @@ pub type Cycle {
   pub readonly phases: List<F64>,
   pub readonly trace: F64,
   pub readonly worst_miss: F64,
+  // How far its points may be from the exact path's. On a wall that's nearly an ellipse, a polygon
+  // can slide some way and still close as well as rounding can tell.
+  pub readonly blur: F64,
 }
 
 // Gives the cycle that bounces at these phases, if a real ball that's sent along it does so too.
 pub fn Cycle.retraced(wall: Wall, proposed: [F64]) -> Cycle? {
   claim if result is some(cycle) { cycle.closes_on(wall) and cycle.points.size == proposed.size }
   claim if result is some(cycle) { cycle.is_measured_on(wall) and cycle.is_labeled_on(wall) }
+  claim if result is some(cycle) { cycle.is_blurred_on(wall) }
 
   (first, degrees) = try steepest_bounce(wall, proposed)
   phases = List.filled_by(proposed.size, step => proposed[(first + step) % proposed.size])
@@ -37,7 +44,8 @@ pub fn Cycle.retraced(wall: Wall, proposed: [F64]) -> Cycle? {
   shot = Shot.near(wall.position_at(phases[0]), degrees)
   worst_miss = worst_miss_of(shot.start(wall).path(wall, points.size), points)
   if not (worst_miss <= tolerance) { return none }
-  Cycle { shot, points, phases, trace: trusted_trace(wall, phases), worst_miss }
+  blur = min(doubt_in_place(wall, phases) else widest_blur, widest_blur)
+  Cycle { shot, points, phases, trace: trusted_trace(wall, phases), worst_miss, blur }
 }
 
 fn trusted_trace(wall: Wall, phases: [F64]) -> F64 {
@@ -66,6 +74,11 @@ pub spec fn Cycle.is_labeled_on(self, wall: Wall) -> Bool {
   if @phases.size >= 3 and is_ellipse(wall) { return @trace == 2.0 }
   doubt = doubt_in_trace(wall, @phases) else F64.infinity()
   identical(@trace, beyond_doubt(trace_round(wall, @phases), doubt))
+}
+
+// Its blur is the doubt in its place on this wall, up to a limit.
+pub spec fn Cycle.is_blurred_on(self, wall: Wall) -> Bool {
+  identical(@blur, min(doubt_in_place(wall, @phases) else 0.2, 0.2))
 }
 
 spec fn Cycle.closes_within(self, wall: Wall, limit: F64) -> Bool {
@@ -140,61 +153,74 @@ pub fn Cycle.turns(self) -> Int {
   min(turns, @phases.size - turns)
 }
 
-spec fn coincide(one: Vector, other: Vector) -> Bool {
-  (one.x - other.x).abs() <= 1e-4 and (one.y - other.y).abs() <= 1e-4
+spec fn coincide(one: Vector, other: Vector, reach: F64) -> Bool {
+  (one.x - other.x).abs() <= reach and (one.y - other.y).abs() <= reach
 }
 
-// Whether two lists of points are one path, started from any bounce and run in either direction.
-pub fn is_same_path(one: [Vector], other: [Vector]) -> Bool {
-  claim result
-    == (one.size == other.size and any start in 0..one.size {
-      (every step in 0..one.size { coincide(one[step], other[(start + step) % one.size]) })
-        or (every step in 0..one.size {
-          coincide(one[step], other[(start + one.size - step) % one.size])
-        })
-    })
-
-  if one.size != other.size { return false }
-  for start in 0..one.size {
-    if matches_forward(one, other, start) or matches_backward(one, other, start) { return true }
+// Two lists of points are one path, started from any bounce and run in either direction.
+pub spec fn are_one_path(one: [Vector], other: [Vector], reach: F64) -> Bool {
+  one.size == other.size and any start in 0..one.size {
+    (every step in 0..one.size { coincide(one[step], other[(start + step) % one.size], reach) })
+      or (every step in 0..one.size {
+        coincide(one[step], other[(start + one.size - step) % one.size], reach)
+      })
   }
+}
 
-  false
+pub fn is_same_path(one: [Vector], other: [Vector]) -> Bool {
+  claim result == are_one_path(one, other, 1e-4)
+
+  matches(one, other, same_place)
 }
 
 // Whether the path is just a shorter one, run several times.
 pub fn is_repeat(points: [Vector]) -> Bool {
   claim result == any start in 1..points.size {
-    every step in 0..points.size { coincide(points[step], points[(start + step) % points.size]) }
+    every step in 0..points.size {
+      coincide(points[step], points[(start + step) % points.size], 1e-4)
+    }
   }
 
   for start in 1..points.size {
-    if matches_forward(points, points, start) { return true }
+    if matches_forward(points, points, start, same_place) { return true }
   }
 
   false
 }
 
-fn matches_forward(one: [Vector], other: [Vector], start: Size) -> Bool {
+pub fn matches(one: [Vector], other: [Vector], reach: F64) -> Bool {
+  claim result == are_one_path(one, other, reach)
+
+  if one.size != other.size { return false }
+  for start in 0..one.size {
+    if matches_forward(one, other, start, reach) or matches_backward(one, other, start, reach) {
+      return true
+    }
+  }
+
+  false
+}
+
+fn matches_forward(one: [Vector], other: [Vector], start: Size, reach: F64) -> Bool {
   for step, point in one {
-    if not is_same_place(point, other[(start + step) % one.size]) { return false }
+    if not is_within(point, other[(start + step) % one.size], reach) { return false }
   }
 
   true
 }
 
-fn matches_backward(one: [Vector], other: [Vector], start: Size) -> Bool {
+fn matches_backward(one: [Vector], other: [Vector], start: Size, reach: F64) -> Bool {
   for step, point in one {
-    if not is_same_place(point, other[(start + one.size - step) % one.size]) { return false }
+    if not is_within(point, other[(start + one.size - step) % one.size], reach) { return false }
   }
 
   true
 }
 
-fn is_same_place(one: Vector, other: Vector) -> Bool {
-  claim result == coincide(one, other)
+fn is_within(one: Vector, other: Vector, reach: F64) -> Bool {
+  claim result == coincide(one, other, reach)
 
-  (one.x - other.x).abs() <= same_place and (one.y - other.y).abs() <= same_place
+  (one.x - other.x).abs() <= reach and (one.y - other.y).abs() <= reach
 }
 
 // The harm to avoid: a copy of a path that only starts from another bounce is taken for a new one.

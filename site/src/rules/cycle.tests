@@ -35,7 +35,7 @@ test "a ball that comes back to its place with another heading hasn't closed its
   shot = Shot.near(0.25, 180.0 - back.degrees())
   points = phases.map(phase => wall.curve.at(phase).point)
   expect shot.start(wall).path(wall, 2)[2].point.distance_to(points[0]) < 1e-9
-  claim not Cycle { shot, points, phases, trace: 0.0, worst_miss: 0.0 }.closes_on(wall)
+  claim not Cycle { shot, points, phases, trace: 0.0, worst_miss: 0.0, blur: 0.0 }.closes_on(wall)
 }
 
 test "a path with no bounces, or one that stays put, is refused" {

@@ -54,8 +54,7 @@ pub fn trace_round(wall: Wall, phases: [F64]) -> F64 {
   trace_of(lap)
 }
 
-// How far that may be from the trace of the exact path, where every slope is 0. Each slope that's
-// left, or that rounding may hide, counts by how much the trace depends on it. It's none if the
+// How far that may be from the trace of the exact path, where every slope is 0. It's none if the
 // slopes don't fix the corners at all.
 pub fn doubt_in_trace(wall: Wall, phases: [F64]) -> F64? {
   slopes = try slopes_of_length(wall, phases)
@@ -66,9 +65,28 @@ pub fn doubt_in_trace(wall: Wall, phases: [F64]) -> F64? {
     (trace_round(wall, ahead) - trace_round(wall, behind)) / (2.0 * slide)
   })
 
+  slopes.doubt_in(trace_by_phase)
+}
+
+// The same for the corners: how far any of them may be from the exact path's.
+pub fn doubt_in_place(wall: Wall, phases: [F64]) -> F64? {
+  slopes = try slopes_of_length(wall, phases)
+  var worst = 0.0
+  for corner, phase in phases {
+    var place_by_phase = List.filled(phases.size, 0.0)
+    place_by_phase[corner] = wall.curve.at(phase).velocity.length()
+    worst = max(worst, try slopes.doubt_in(place_by_phase))
+  }
+
+  worst
+}
+
+// The doubt in a figure that has these derivatives by the phases. Each slope that's left, or that
+// rounding may hide, counts by how much the figure depends on it.
+fn Slopes.doubt_in(self, by_phase: [F64]) -> F64? {
   var doubt = 0.0
-  for index, trace_by_slope in try slopes.second.solve(trace_by_phase) {
-    doubt += trace_by_slope.abs() * (slopes.first[index].abs() + slope_rounding)
+  for index, by_slope in try (copy @second).solve(by_phase) {
+    doubt += by_slope.abs() * (@first[index].abs() + slope_rounding)
   }
 
   safety_factor * doubt

@@ -279,6 +279,14 @@ test "no wall that's nearly an ellipse lists a path twice" (
   expect not cycles.is_empty() and not has_lookalikes(cycles)
 }
 
+// Newton's method at 40 digits leads to these eight paths from all the answers that get a label.
+test "paths whose places are blurred still have a card each" {
+  wall = slid(phase => Vector { x: 1.5 * phase.cos(), y: 0.3 * phase.sin() }, 2e-4)
+  cycles = search(Catalog(wall, 3)).cycles
+  expect cycles.count(cycle => cycle.stability() == :stable) == 4
+  expect cycles.count(cycle => cycle.stability() == :unstable) == 4
+}
+
 // This is the one wall in 10,000 that would get a label if the doubt had no safety factor, or if it
 // didn't allow for rounding in the slopes.
 test "a trace that's barely inside its doubt is neutral" {

@@ -1,6 +1,6 @@
 // The closed paths: the list of those that were found, and the one that's chosen.
 import worker
-import ../rules/catalog { Catalog, are_one_family }
+import ../rules/catalog { Catalog, share_a_card }
 import ../rules/cycle { Cycle, is_same_path }
 import ../rules/search { carried_over, search }
 import ./play
@@ -44,7 +44,7 @@ fn pin(cycle: read Cycle?) {
 // A search that began before the choice may have listed another member of the chosen path's family.
 pub fn is_chosen(cycle: Cycle) -> Bool {
   @chosen is some(chosen)
-    and (is_same_path(chosen.points, cycle.points) or are_one_family(chosen, cycle))
+    and (is_same_path(chosen.points, cycle.points) or share_a_card(chosen, cycle))
 }
 
 pub fn toggle(cycle: Cycle) {
