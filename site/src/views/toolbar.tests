@@ -81,3 +81,28 @@ test "the address stays plain until something is changed" {
   wait(1s)
   expect tab.address() == "/"
 }
+
+test "the address goes on following the page after a link is copied" {
+  tab = open_tab(circle)
+  tab.click("Egg")
+  tab.click("Copy a link")
+  tab.click("Undo")
+  wait(500ms)
+  expect tab.address() == circle
+}
+
+test "a change that's made during Order to chaos survives a reload" {
+  tab = open_tab("/?scene=egg~100~0.3~60~3")
+  tab.click("Order to chaos")
+  wait(1200ms)
+  tab.click("2 bounces")
+  wait(500ms)
+  tab.reload()
+  expect tab.texts(css(".periods [aria-pressed=true]")) == ["2"]
+}
+
+test "a damaged link stays in the address, so that it can be mended" {
+  tab = open_tab("/?scene=circle~100")
+  wait(1s)
+  expect tab.address() == "/?scene=circle~100"
+}
