@@ -1,5 +1,8 @@
-import test_tabs { css, open_tab, wait }
-import ../helpers { drag, handle_at, shot_of, type_shot }
+import test_tabs { BrowserTab, css, open_tab, wait }
+import ../helpers { drag, handle_at, number_in, shot_of, type_shot }
+import ../rules/bending { Percent, eased }
+import ../rules/scene { Scene }
+import ./picture
 
 with test_tabs
 
@@ -105,4 +108,55 @@ test "a damaged link stays in the address, so that it can be mended" {
   tab = open_tab("/?scene=circle~100")
   wait(1s)
   expect tab.address() == "/?scene=circle~100"
+}
+
+type Move = tap | drag | choose_shape | ease | dissolve | choose_period | copy_link | undo | rest
+
+fn make(tab: BrowserTab, move: Move) {
+  match move {
+    :tap => tab.press_in("Handle 3, which the arrow keys move", "down")
+    :drag => {
+      (x, y) = handle_at(tab, 1)
+      drag(tab, "#table", (F64(x), F64(y)), (F64(x) - 9.0, F64(y)))
+    }
+    :choose_shape => tab.click("Pebble")
+    :ease => tab.type("Bend", "40")
+    :dissolve => tab.click(css(".dissolve"))
+    :choose_period => tab.click("2 bounces")
+    :copy_link => tab.click("Copy a link")
+    :undo => tab.press_in("Guide", "ctrl+z")
+    :rest => wait(1100ms)
+  }
+}
+
+fn open_egg() -> BrowserTab {
+  tab = open_tab("/?scene=egg~100~0.3~60~3")
+  tab.click("Pause")
+  tab
+}
+
+fn linked_scene(tab: BrowserTab) -> Scene {
+  Scene.read(tab.address().cut('=').1 else "") else panic("the address is damaged")
+}
+
+test "half a second after any moves, the address holds what the page shows" (moves: [Move; 4]) {
+  set_time_limit(120s)
+  tab = open_egg()
+  for move in moves {
+    if move is not (:ease | :dissolve) or tab.is_enabled("Bend") { make(tab, move) }
+  }
+
+  wait(500ms)
+  scene = linked_scene(tab)
+  expect tab.texts(css(".periods [aria-pressed=true]")) == ["{scene.period}"]
+
+  // Order to chaos adds 4% in half a second. An ellipse's slider shows 0 whatever the scene has.
+  bend = number_in(tab.value("Bend")).to_int_clamped(0, 100)
+  lag = if tab.is_visible("Hold it there") { 4 } else { 0 }
+  expect tab.is_disabled("Bend") or 0 <= bend - scene.bend <= lag
+  for handle, point in eased(scene.design, Percent(bend)).handles {
+    at = picture.place(point)
+    expect handle_at(tab, handle + 1)
+      == (at.x.round().to_int_clamped(), at.y.round().to_int_clamped())
+  }
 }
