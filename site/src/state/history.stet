@@ -7,7 +7,7 @@ import ./setup
 const rest = 400ms
 
 // The scene as it was when it last came to rest.
-pub var settled = setup.scene
+var settled = setup.scene
 var steps = undo.History<Scene>.new(max_steps: 200)
 
 pub live can_undo = @steps.can_undo() or setup.scene != @settled

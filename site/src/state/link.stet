@@ -3,8 +3,13 @@ import browser
 import router
 import widgets/toasts
 import ../rules/scene { Scene }
-import ./history
 import ./setup
+
+// Browsers refuse to change the address more than about three times a second for long.
+const pause_between_writes = 400ms
+
+// The scene that the address opens. A plain or a damaged address is left alone until that changes.
+var linked = setup.scene
 
 task warn_of_damage {
   if router.query("scene") is some(code) and Scene.read(code) is none {
@@ -13,19 +18,22 @@ task warn_of_damage {
 }
 
 task follow_scene {
-  restart on history.settled
-
-  if history.settled != Scene.opening() or router.query("scene") is not none {
-    write(history.settled)
+  loop {
+    await until setup.scene != @linked
+    write()
+    await sleep(pause_between_writes)
   }
 }
 
-fn write(scene: Scene) { router.replace("?scene={scene.code()}") }
+fn write() {
+  @linked = setup.scene
+  router.replace("?scene={@linked.code()}")
+}
 
 pub action copy_link() {
   skip if running
 
-  write(setup.scene)
+  write()
   if await Clipboard.write(window.location.href) {
     toasts.show("Copied a link to this table and shot.", kind: :success)
   } else {

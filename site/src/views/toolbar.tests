@@ -1,3 +1,4 @@
+import random
 import test_tabs { BrowserTab, css, open_tab, wait }
 import ../helpers { drag, handle_at, number_in, shot_of, type_shot }
 import ../rules/bending { Percent, eased }
@@ -139,14 +140,22 @@ fn linked_scene(tab: BrowserTab) -> Scene {
   Scene.read(tab.address().cut('=').1 else "") else panic("the address is damaged")
 }
 
-test "half a second after any moves, the address holds what the page shows" (moves: [Move; 4]) {
+test "half a second after any moves, the address holds what the page shows" {
   set_time_limit(120s)
+  var dice = random.new(each(1, 2, 3, 4))
   tab = open_egg()
-  for move in moves {
-    if move is not (:ease | :dissolve) or tab.is_enabled("Bend") { make(tab, move) }
-  }
+  for _ in 0..6 {
+    for _ in 0..3 {
+      move = Move.all[dice.below(Move.all.size)]
+      if move is not (:ease | :dissolve) or tab.is_enabled("Bend") { make(tab, move) }
+    }
 
-  wait(500ms)
+    wait(500ms)
+    expect_address_to_match(tab)
+  }
+}
+
+fn expect_address_to_match(tab: BrowserTab) {
   scene = linked_scene(tab)
   expect tab.texts(css(".periods [aria-pressed=true]")) == ["{scene.period}"]
 
