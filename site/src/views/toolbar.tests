@@ -47,6 +47,18 @@ test "Undo stops Order to chaos, and goes back to before it" {
   expect tab.value("Bend") == "70" and tab.is_disabled("Undo")
 }
 
+test "a wall that's bent just before Order to chaos can be got back" {
+  tab = open_tab(circle)
+  tab.press_in("Handle 3, which the arrow keys move", "down")
+  wait(200ms)
+  tab.press("o")
+  wait(1500ms)
+  tab.click("Egg")
+  tab.click("Undo")
+  tab.type("Bend", "100")
+  expect handle_at(tab, 3) == (390, 64)
+}
+
 test "a touch that's interrupted puts the wall back" {
   tab = open_tab("/?scene=plectrum~25~0.3~60~3")
   tab.finger_down(css("#table"), 603.0, 260.0)
