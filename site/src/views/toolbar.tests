@@ -3,6 +3,7 @@ import test_tabs { BrowserTab, css, open_tab, wait }
 import ../helpers { drag, handle_at, number_in, shot_of, type_shot }
 import ../rules/bending { Percent, eased }
 import ../rules/scene { Scene }
+import ../rules/wall { Wall }
 import ./picture
 
 with test_tabs
@@ -180,4 +181,31 @@ fn expect_address_to_match(tab: BrowserTab) {
     expect handle_at(tab, handle + 1)
       == (at.x.round().to_int_clamped(), at.y.round().to_int_clamped())
   }
+}
+
+test "Undo leads back to a wall that was drawn, however soon it was replaced" {
+  set_time_limit(120s)
+  drawing = each(Move.tap, Move.drag)
+  replacing = each<List<Move>>(
+    [:choose_shape],
+    [:drag],
+    [:ease, :tap],
+    [:ease, :drag],
+    [:dissolve, :tap],
+    [:dissolve, :rest, :choose_shape],
+  )
+
+  tab = open_egg()
+  make(tab, drawing)
+  make(tab, :copy_link)
+  drawn = linked_scene(tab).design
+  for move in replacing { make(tab, move) }
+  var designs = List<Wall>()
+  while tab.is_enabled("Undo") {
+    make(tab, :undo)
+    make(tab, :copy_link)
+    designs.push(linked_scene(tab).design)
+  }
+
+  expect designs.any(design => design == drawn)
 }
