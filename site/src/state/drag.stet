@@ -6,6 +6,7 @@ import ../rules/portrait { shot_at }
 import ../rules/scene { Scene }
 import ../rules/vector { Vector }
 import ../rules/wall { Wall }
+import ./history
 import ./setup
 
 pub type Grip = ball | arrow | wall(Handle) | chart
@@ -24,6 +25,7 @@ pub live grip = @hold?.grip
 // Takes hold of the nearest handle that's within `reach`. A press anywhere else aims the shot.
 pub fn press_table(pointer: Int, point: Vector, reach: F64) {
   if @hold is not none { return }
+  history.end_step()
   near = handles().filter(((_, place)) => place.distance_to(point) <= reach)
   if near.min_by(((grip, place)) => place.distance_to(point) + handicap(grip))
       is some((grip, place)) {
@@ -67,6 +69,8 @@ pub fn move(pointer: Int, point: Vector, is_stretch: Bool = false) {
 }
 
 pub fn step_handle(handle: Handle, step: Vector, is_stretch: Bool) {
+  // The eased wall is about to take the place of the one that was drawn.
+  if setup.bend < 100 { history.end_step() }
   move_handle(setup.wall, handle, setup.wall.handles[handle] + step, is_stretch)
 }
 

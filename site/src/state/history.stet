@@ -6,7 +6,7 @@ import ./setup
 
 const rest = 400ms
 
-// The scene as it was when it last came to rest.
+// The scene as it was at the end of the latest step.
 var settled = setup.scene
 var steps = undo.History<Scene>.new(max_steps: 200)
 
@@ -21,7 +21,8 @@ task watch {
   end_step()
 }
 
-fn end_step() {
+// Call this before a change that would wipe out a wall, since the wall may not have come to rest.
+pub fn end_step() {
   if setup.scene == @settled { return }
   @steps.record(@settled)
   @settled = setup.scene

@@ -5,6 +5,7 @@ import ../rules/bounce { Shot }
 import ../rules/cycle { Period }
 import ../rules/scene { Scene }
 import ../rules/wall { Wall }
+import ./history
 
 const dissolve_step = 120ms
 
@@ -19,6 +20,11 @@ pub live wall = eased(@design, @bend)
 pub fn restore(scene: Scene) {
   dissolve.stop()
   @scene = scene
+}
+
+pub fn choose(wall: Wall) {
+  history.end_step()
+  reshape(wall)
 }
 
 pub fn reshape(wall: Wall) {
@@ -39,6 +45,7 @@ pub fn set_period(period: Period) { @scene.period = period }
 pub action dissolve() {
   restart if running
 
+  history.end_step()
   @scene.bend = 0
   await sleep(1s)
   while @scene.bend < 100 {
