@@ -1,6 +1,6 @@
 import ./bounce { Shot }
 import ./catalog { Catalog }
-import ./hard_walls { Tug, mangled }
+import ./hard_walls { Tug, mangled, scene_of }
 import ./search { search }
 import ./shapes { Shape }
 
@@ -74,6 +74,28 @@ test "a wall that's been pulled about eases all the way to an ellipse" (
   expect is_ellipse(relaxed)
   expected = between(relaxed.handles, wall.handles, F64(percent) / 100.0)
   expect eased(wall, percent).handles[3].distance_to(expected[3]) < 1e-9
+}
+
+// How far the eased wall's handles are from that share of the way between its ellipse and itself.
+fn error_in_easing(wall: Wall, percent: Percent) -> F64 {
+  var worst = 0.0
+  for index, handle in eased(wall, percent).handles {
+    relaxed = wall.curve.ellipse().at(phase_of_handle(index)).point
+    expected = relaxed + (wall.handles[index] - relaxed) * (F64(percent) / 100.0)
+    worst = max(worst, handle.distance_to(expected))
+  }
+
+  worst
+}
+
+const pixel = 0.005
+
+// From 40% to 99% of the way, this one is a little sharper than a wall may be.
+test "a wall that's sharpest on the way to its ellipse still follows the Bend slider" {
+  scene = scene_of(
+    "1.1021_-0.7868_0.7322_-0.5968_-0.1286_-0.4978_-0.9825_-0.4559_-1.7816_-0.6067_-1.1184_-0.8656_-0.01_-0.945_0.8574_-0.9494~100~0.5~45~4"
+  )
+  expect error_in_easing(scene.design, Percent(each(0..=100))) < pixel
 }
 
 test "a wall that's been pulled about still has closed paths" (shape: Shape, tugs: [Tug; 4]) {
