@@ -1,3 +1,4 @@
+import random
 import ./bounce { Shot }
 import ./catalog { Catalog }
 import ./hard_walls { Tug, mangled, scene_of }
@@ -96,6 +97,36 @@ test "a wall that's sharpest on the way to its ellipse still follows the Bend sl
     "1.1021_-0.7868_0.7322_-0.5968_-0.1286_-0.4978_-0.9825_-0.4559_-1.7816_-0.6067_-1.1184_-0.8656_-0.01_-0.945_0.8574_-0.9494~100~0.5~45~4"
   )
   expect error_in_easing(scene.design, Percent(each(0..=100))) < pixel
+}
+
+fn sharpness(curve: Curve) -> F64 {
+  curve.sample(256).map(spot => spot.curvature()).max() else panic("there are spots")
+}
+
+// Few walls are sharper halfway to their ellipse than at either end, so this hunts for one. It's
+// then shrunk until one end is as sharp as a wall may be.
+fn sharpest_halfway(seed: u8) -> Wall {
+  var dice = random.new(seed)
+  loop {
+    var handles = handles_along(phase => Vector { x: 1.5 * phase.cos(), y: 0.35 * phase.sin() })
+    for edit point in handles {
+      point += Vector { x: 0.3 * (dice.float() - 0.5), y: 0.06 * (dice.float() - 0.5) }
+    }
+
+    curve = Curve.through(handles)
+    relaxed = handles_along(phase => curve.ellipse().at(phase).point)
+    ends = max(sharpness(curve), sharpness(curve.ellipse()))
+    if sharpness(Curve.through(between(relaxed, handles, 0.5))) <= ends { continue }
+    for edit point in handles { point *= ends / 24.9999 }
+    if Wall.through(handles) is some(wall) { return wall }
+  }
+}
+
+test "any wall that's too sharp halfway follows the Bend slider all the way" {
+  set_time_limit(120s)
+  wall = sharpest_halfway(u8(each(0..30)))
+  expect is_ellipse(eased(wall, 0))
+  for percent in 0..=100 by 10 { expect error_in_easing(wall, Percent(percent)) < pixel }
 }
 
 test "a wall that's been pulled about still has closed paths" (shape: Shape, tugs: [Tug; 4]) {
