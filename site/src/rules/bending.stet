@@ -42,7 +42,19 @@ pub fn eased(wall: Wall, percent: Percent) -> Wall {
   ellipse = wall.curve.ellipse()
   handles =
     between(handles_along(phase => ellipse.at(phase).point), wall.handles, F64(percent) / 100.0)
-  Wall.through(handles) else as_far_as_possible(wall, handles)
+
+  // A wall can be too sharp part of the way, though it isn't at either end. Mixing in a trace of a
+  // circle blunts it.
+  Wall.through(handles) else as_far_as_possible(circle_in_step_with(ellipse), handles)
+}
+
+// The plain circle, turned so that each handle faces the way that the ellipse's does.
+fn circle_in_step_with(ellipse: Curve) -> Wall {
+  spot = ellipse.at(0.0)
+  first = (-spot.acceleration - spot.velocity.left()).direction()
+    else panic("a wall's ellipse runs counterclockwise")
+
+  Wall.through(handles_along(phase => first.turned(phase))) else panic("a circle is playable")
 }
 
 // Whether the wall is an ellipse already, so that easing it would change nothing.
