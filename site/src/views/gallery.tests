@@ -234,3 +234,9 @@ test "a slightly bent plectrum lists each of its paths of eight bounces once" {
   tab = open_link("plectrum", 15, 8)
   expect tab.texts(css(".summary")) == ["12 found: 6 stable, 6 unstable"]
 }
+
+test "a trace that's barely under 2 is shown as under 2" {
+  tab = open_link("plectrum", 15, 8)
+  tab.click(card(1))
+  expect tab.has_text(css(".account"), "Stable.") and tab.texts(css("dd"))[1] == "1.9999999"
+}
