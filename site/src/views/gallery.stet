@@ -105,7 +105,7 @@ view Account(cycle: Cycle) {
       <dt>"Rotation"</dt><dd>"{cycle.turns()}/{cycle.points.size}"</dd>
     </div>
     <div data-tip="A path is stable if this is between -2 and 2">
-      <dt>"Trace"</dt><dd>{cycle.trace.to_fixed(4)}</dd>
+      <dt>"Trace"</dt><dd>{trace_in_digits(cycle.trace)}</dd>
     </div>
     <div><dt>"Retraced within"</dt><dd>"10"<sup>"{power_above(cycle.worst_miss)}"</sup></dd></div>
   </dl>
@@ -116,6 +116,8 @@ view Account(cycle: Cycle) {
     </button>
   </div>
 }
+
+fn trace_in_digits(trace: F64) -> Text { trace.to_fixed(4) }
 
 fn fate_of_near_miss(cycle: Cycle) -> Text {
   match cycle.stability() {

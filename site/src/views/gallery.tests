@@ -1,5 +1,5 @@
 import test_tabs { BrowserTab, css, open_tab, wait }
-import ../helpers { center_of, corners_of, drag, shot_of }
+import ../helpers { center_of, corners_of, drag, number_in, shot_of }
 import ../rules/search { search }
 import ../rules/shapes { Shape }
 
@@ -239,4 +239,16 @@ test "a trace that's barely under 2 is shown as under 2" {
   tab = open_link("plectrum", 15, 8)
   tab.click(card(1))
   expect tab.has_text(css(".account"), "Stable.") and tab.texts(css("dd"))[1] == "1.9999999"
+}
+
+test "the trace that's shown bears out its label" (offset: i8, digits: u8, is_negative: Bool) {
+  size = 2.0 + F64(offset) * 0.1.powi(2 + Int(digits) % 10)
+  trace = if is_negative { -size } else { size }
+  shown = number_in(trace_in_digits(trace))
+  expect shown.is_near(trace, 0.51e-4)
+  expect match Stability.of_trace(trace) {
+    :stable => shown.abs() < 2.0
+    :unstable => shown.abs() > 2.0
+    :neutral => shown.abs() == 2.0
+  }
 }
