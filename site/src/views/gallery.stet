@@ -117,7 +117,15 @@ view Account(cycle: Cycle) {
   </div>
 }
 
-fn trace_in_digits(trace: F64) -> Text { trace.to_fixed(4) }
+// It has as many places as it takes to show which side of 2 or -2 it's on.
+fn trace_in_digits(trace: F64) -> Text {
+  var places = 4
+  if Stability.of_trace(trace) != :neutral {
+    while trace.abs().to_fixed(places) == 2.0.to_fixed(places) { places += 1 }
+  }
+
+  trace.to_fixed(places)
+}
 
 fn fate_of_near_miss(cycle: Cycle) -> Text {
   match cycle.stability() {

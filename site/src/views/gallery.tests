@@ -252,3 +252,5 @@ test "the trace that's shown bears out its label" (offset: i8, digits: u8, is_ne
     :neutral => shown.abs() == 2.0
   }
 }
+
+expect trace_in_digits(2.00005) == "2.00005"
