@@ -1,4 +1,4 @@
-import test_tabs { css, open_tab }
+import test_tabs { css, open_tab, role, wait }
 import ./helpers { drag, handle_at }
 
 test "the page has its title" with test_tabs {
@@ -47,6 +47,14 @@ test "the guide opens and closes" with test_tabs {
   expect tab.is_visible("Things to try")
   tab.press("escape")
   expect not tab.is_visible("Things to try")
+}
+
+test "the keyboard brings up the twin's tip, as the mouse does" with test_tabs {
+  tab = open_tab("/")
+  tab.focus("Preview")
+  tab.press("tab")
+  wait(500ms)
+  expect tab.texts(role(:tooltip)) == ["A second ball, aimed just 0.01° off"]
 }
 
 test "the page fits, and the table stays still when its hint changes" with test_tabs {
