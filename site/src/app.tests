@@ -57,6 +57,15 @@ test "the keyboard brings up the twin's tip, as the mouse does" with test_tabs {
   expect tab.texts(role(:tooltip)) == ["A second ball, aimed just 0.01° off"]
 }
 
+test "every tip is on something that the keyboard can reach" with test_tabs {
+  tab = open_tab("/?scene={each("egg", "ellipse")}~100~0.3~60~2")
+  wait(100ms)
+  tab.click(css(".cards li:nth-of-type(1) .path"))
+  control = ":is(button, input, select, [tabindex='0'])"
+  expect tab.count(css("[data-tip]")) > 10
+  expect tab.texts(css("[data-tip]:not({control}, :has({control}[data-tip]:enabled))")).is_empty()
+}
+
 test "the page fits, and the table stays still when its hint changes" with test_tabs {
   tab = open_tab("/?scene=circle~100~0.3~60~3")
   tab.resize(each(360, 900, 1180, 1280), 800)
