@@ -83,16 +83,21 @@ pub view PlayControls() {
 }
 
 pub view PathControls() {
-  <label class="inline" data-tip="How many bounces are drawn before the ball gets to them">
+  // A label's tip is for the pointer, and its control's is for the keyboard.
+  preview_tip = "How many bounces are drawn before the ball gets to them"
+  twin_tip = "A second ball, aimed just {play.twin_error}° off"
+
+  <label class="inline" data-tip={preview_tip}>
     "Preview"
-    <select aria-label="Preview" value={play.preview} on.change={play.set_preview(value)}>
+    <select aria-label="Preview" data-tip={preview_tip} value={play.preview} on.change={play.set_preview(value)}>
       for preview in Preview.all { <option value={preview.name}>{preview.label}</option> }
     </select>
   </label>
-  <label class="inline" data-tip="A second ball, aimed just {play.twin_error}° off">
+  <label class="inline" data-tip={twin_tip}>
     <input
       type="checkbox"
       role="switch"
+      data-tip={twin_tip}
       checked={play.has_twin}
       on.change={play.set_twin(checked)}
     />

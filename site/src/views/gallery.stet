@@ -101,10 +101,10 @@ view Account(cycle: Cycle) {
     " {fate_of_near_miss(cycle)}"
   </p>
   <dl>
-    <div data-tip="Turns round the table, over bounces">
+    <div tabindex="0" data-tip="Turns round the table, over bounces">
       <dt>"Rotation"</dt><dd>"{cycle.turns()}/{cycle.points.size}"</dd>
     </div>
-    <div data-tip="A path is stable if this is between -2 and 2">
+    <div tabindex="0" data-tip="A path is stable if this is between -2 and 2">
       <dt>"Trace"</dt><dd>{trace_in_digits(cycle.trace)}</dd>
     </div>
     <div><dt>"Retraced within"</dt><dd>"10"<sup>"{power_above(cycle.worst_miss)}"</sup></dd></div>

@@ -53,21 +53,19 @@ pub view WallHint() {
 
 pub view BendControls() {
   live has_no_bends = is_ellipse(setup.design)
+  live tip = if @has_no_bends {
+    "An ellipse has no bends. Drag a handle to give it some."
+  } else {
+    "At 0% the wall is an exact ellipse"
+  }
 
-  <label
-    class="inline grow"
-    data-tip={
-      if @has_no_bends {
-        "An ellipse has no bends. Drag a handle to give it some."
-      } else {
-        "At 0% the wall is an exact ellipse"
-      }
-    }
-  >
+  // A slider that's switched off can't take the focus, so its label does, to say why.
+  <label class="inline grow" data-tip={@tip} tabindex={if @has_no_bends { "0" } else { none }}>
     "Bend"
     <input
       type="range"
       aria-label="Bend"
+      data-tip={@tip}
       min="0"
       max="100"
       disabled={@has_no_bends}
