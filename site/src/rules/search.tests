@@ -3,6 +3,7 @@ import ./bending { eased, is_ellipse }
 import ./bounce { Bounce }
 import ./curve { handles_along }
 import ./hard_walls { Tug, mangled }
+import ./polygon { trace_round }
 import ./shapes { Shape }
 import ./stability { Stability }
 import ./vector { Vector }
@@ -121,10 +122,26 @@ test "on any wall, a listed path has equal angles, and the trace and rotation th
       swept += 2.0 * angle
     }
 
+    // A trace that was in doubt is shown as 2, but the shots measure it at the corners as they are.
+    was_in_doubt = cycle.trace.abs() == 2.0 and not is_ellipse(wall)
+    trace = if was_in_doubt { trace_round(wall, cycle.phases) } else { cycle.trace }
+
     // A change may swell and shrink again within a lap, and the shots' own errors go by its square.
-    expect cycle.trace.is_near(moved.x + turned.y, 1e-8 * largest_change * largest_change)
+    expect trace.is_near(moved.x + turned.y, 1e-8 * largest_change * largest_change)
     expect F64(cycle.turns()).is_near(min(swept / tau, F64(period) - swept / tau), 1e-9)
   }
+}
+
+// At 40 digits, the slope of the length has a double root at the diagonal, so its trace is just 2.
+test "two paths that have just merged are one neutral path" {
+  tugs = [
+    Tug { handle: 1, x: -1, y: 1, is_stretch: true },
+    Tug { handle: 1, x: 1, y: -1, is_stretch: false },
+  ]
+  catalog = search(Catalog(mangled(:circle, tugs), 2))
+  cycles = catalog.order().map(index => catalog.cycles[index])
+  expect cycles.map(cycle => cycle.stability().label) == ["Stable", "Unstable", "Neutral"]
+  expect cycles[2].trace == 2.0
 }
 
 test "a path is carried over to a wall that's nearly the same" {
