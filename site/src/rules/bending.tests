@@ -71,10 +71,15 @@ test "a wall that's been pulled about eases all the way to an ellipse" (
 ) {
   set_time_limit(120s)
   wall = mangled(shape, tugs)
-  relaxed = eased(wall, 0)
-  expect is_ellipse(relaxed)
-  expected = between(relaxed.handles, wall.handles, F64(percent) / 100.0)
-  expect eased(wall, percent).handles[3].distance_to(expected[3]) < 1e-9
+  expect is_ellipse(eased(wall, 0))
+  relaxed = handles_along(phase => wall.curve.ellipse().at(phase).point)
+  is_a_wall = Wall.through(between(relaxed, wall.handles, F64(percent) / 100.0)) is not none
+  expect error_in_easing(wall, percent) < (if is_a_wall { 1e-9 } else { pixel })
+}
+
+test "a wall whose ellipse just touches the picture's edge still relaxes into an ellipse" {
+  wall = mangled(:cushion, [1, 5].map(handle => Tug { handle, x: 0, y: 3, is_stretch: true }))
+  expect is_ellipse(eased(wall, 0)) and error_in_easing(wall, 0) < 1e-4
 }
 
 // How far the eased wall's handles are from that share of the way between its ellipse and itself.
