@@ -89,7 +89,12 @@ pub view PathControls() {
 
   <label class="inline" data-tip={preview_tip}>
     "Preview"
-    <select aria-label="Preview" data-tip={preview_tip} value={play.preview} on.change={play.set_preview(value)}>
+    <select
+      aria-label="Preview"
+      data-tip={preview_tip}
+      value={play.preview}
+      on.change={play.set_preview(value)}
+    >
       for preview in Preview.all { <option value={preview.name}>{preview.label}</option> }
     </select>
   </label>
