@@ -1,10 +1,16 @@
 // The part of the chart that's in view.
+import json { Json }
 import ./vector { Vector }
 
 pub const closest_zoom = 16.0
 
 // A square inside the chart's own unit square. Its corner is the bottom left one.
 pub type Frame { pub readonly zoom: F64 = 1.0, corner: Vector = Vector {} }
+  where 1.0 <= zoom <= closest_zoom
+      and 0.0 <= corner.x <= 1.0 - 1.0 / zoom
+      and 0.0 <= corner.y <= 1.0 - 1.0 / zoom, "must be a part of the chart, at a zoom of 1 to 16"
+
+pub Frame is Json
 
 pub fn Frame.whole() -> Frame { Frame {} }
 

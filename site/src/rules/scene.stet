@@ -1,4 +1,5 @@
 // All that the person has chosen, as one value. It's what Undo restores and what a link holds.
+import json { Json }
 import ./bending { Percent, eased }
 import ./bounce { Degrees, Position, Shot }
 import ./curve { handle_count }
@@ -9,6 +10,11 @@ import ./wall { Wall }
 
 // `design` is the wall as it was drawn, and `bend` is the share of its bends that are in play.
 pub data Scene { design: Wall, bend: Percent, shot: Shot, period: Period }
+
+pub Scene is Json {
+  design as "wall"
+  period as "bounces"
+}
 
 // This table has large rings in a sea of chaos, and the shot is on one of the rings.
 pub fn Scene.opening() -> Scene {
@@ -40,12 +46,15 @@ pub fn Scene.read(code: Str) -> Scene? {
   }
 }
 
-fn code_of_wall(wall: Wall) -> Text {
-  if Shape.all.first_where(shape => shape.wall() == wall) is some(shape) { return shape.name }
+pub fn code_of_wall(wall: Wall) -> Text {
+  if Shape.all.first_where(shape => shape.handles() == wall.handles) is some(shape) {
+    return shape.name
+  }
+
   wall.handles.map(handle => "{handle.x}_{handle.y}").join("_")
 }
 
-fn read_wall(code: Str) -> Wall? {
+pub fn read_wall(code: Str) -> Wall? {
   if Shape.from_name(code) is some(shape) { return shape.wall() }
   parts = code.split('_').list()
   if parts.size != 2 * handle_count { return none }

@@ -1,5 +1,5 @@
 // The tables that are ready to choose, roughly from order to chaos.
-import ./curve { handles_along }
+import ./curve { Handles, handles_along }
 import ./vector { Vector }
 import ./wall { Wall }
 
@@ -14,8 +14,10 @@ pub table Shape | label: Str {
 }
 
 pub fn Shape.wall(self) -> Wall {
-  Wall.through(handles_along(phase => @point_at(phase))) else panic("every shape is playable")
+  Wall.through(@handles()) else panic("every shape is playable")
 }
+
+pub fn Shape.handles(self) -> Handles { handles_along(phase => @point_at(phase)) }
 
 fn Shape.point_at(self, phase: F64) -> Vector {
   match self {

@@ -2,6 +2,7 @@
 import math { tau }
 import ./convexity { is_shown_convex, turns_left_everywhere }
 import ./curve { Curve, Handles, Spot }
+import ./scene { code_of_wall, read_wall }
 import ./vector { Vector }
 
 // How far a wall may reach from the middle of the picture. The plain circle's radius is 1.
@@ -25,6 +26,15 @@ pub type Wall {
   // No wall exists that hasn't passed the test.
   claim is_playable(@curve)
   claim turns_left_everywhere(@curve)
+
+// A wall is saved as it is in a link, so one that's read back has to pass the test again.
+pub Wall is StandIn {
+  fn stand_in(self) -> Text { code_of_wall(self) }
+
+  rejection = "must be a smooth, convex wall that fits the table"
+
+  fn from_stand_in(take code: Text) -> Wall? { read_wall(code) }
+}
 
 // Gives none if the curve through the handles isn't fit to play on.
 pub fn Wall.through(handles: Handles) -> Wall? {

@@ -1,28 +1,12 @@
 // The moving ball, and how much of its path is drawn.
 import ../rules/bounce { Shot }
 import ../rules/flight { Flight, longest_trail }
+import ../rules/playback { Preview, Speed }
 import ../rules/stability { Sensitivity }
 import ./setup
 
 // The twin is a second ball, whose shot is this many degrees off.
 pub const twin_error = 0.01
-
-// A pace is a distance each second.
-pub table Speed | label: Str | pace: F64 {
-  slow          | "Slow"     | 1.0
-  normal        | "Normal"   | 3.5
-  fast          | "Fast"     | 30.0
-  blur          | "Blur"     | 400.0
-}
-
-// How many bounces are drawn before the ball gets to them.
-pub table Preview | label: Str | bounces: Size {
-  nothing         | "none"     | 0
-  few             | "10"       | 10
-  dozens          | "50"       | 50
-  many            | "400"      | 400
-  most            | "2,000"    | longest_trail
-}
 
 pub var is_playing = not Window.matches_media("(prefers-reduced-motion: reduce)")
 pub var speed = Speed.normal

@@ -3,8 +3,9 @@ import icons { Icon }
 import ../rules/bending { is_ellipse }
 import ../rules/bounce { Bounce }
 import ../rules/flight { Flight }
+import ../rules/playback { Preview, Speed }
 import ../rules/vector { Vector }
-import ../state/play { Preview, Speed }
+import ../state/play
 import ../state/setup
 import ./picture
 
