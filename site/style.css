@@ -38,6 +38,10 @@ main {
 h1 { margin: 0; font-size: 1.5rem; font-weight: 500 }
 
 .panels { display: grid; grid-template-columns: repeat(2, minmax(0, 1fr)); gap: 12px }
+/* A talk with no slides is only its buttons, which leave room beside them for the closed paths. */
+.shelves { display: flex; flex-wrap: wrap; gap: 12px }
+.shelves > .gallery { flex: 1 1 0 }
+
 .panel { border: 1px solid #ffffff12; border-radius: 12px; background: var(--slate); container-type: inline-size }
 .panel h2 { margin: 0; font-size: 1.1rem; font-weight: 500 }
 .panel > :is(header, footer) { display: flex; flex-wrap: wrap; align-items: center }

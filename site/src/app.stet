@@ -11,6 +11,7 @@ import ./views/guide { Guide }
 import ./views/handles { BendControls, WallHint }
 import ./views/shape_picker { ShapePicker }
 import ./views/table { Table }
+import ./views/talk { TalkPanel }
 import ./views/toolbar { Toolbar }
 
 const config = site.Config { base: "./" }
@@ -39,7 +40,7 @@ view Page() {
         <footer><ShotFields/><PathControls/></footer>
       </section>
     </div>
-    <Gallery/>
+    <div class="shelves"><TalkPanel/><Gallery/></div>
     if commands.shows_guide { <Guide on.close={commands.show_guide(false)}/> }
     <ToastList/>
     <Tooltips/>

@@ -1,5 +1,5 @@
 // Ways for page tests to use the page and read its drawings back.
-import test_tabs { BrowserTab, css, open_tab }
+import test_tabs { BrowserTab, css, open_tab, wait }
 import ./rules/vector { Vector }
 
 // The corners of a polygon or a polyline, in its picture's units.
@@ -56,4 +56,36 @@ pub fn handle_at(tab: BrowserTab, number: Int) -> (Int, Int) {
 pub fn center_of(tab: BrowserTab, target: Str) -> (Int, Int) {
   (x, y) = (tab.attribute(target, "cx") else "", tab.attribute(target, "cy") else "")
   (number_in(x).round().to_int_clamped(), number_in(y).round().to_int_clamped())
+}
+
+// Opens the page with its ball paused, which makes waits quick.
+pub fn open_paused(address: Str = "/", browser: Str = "tab") -> BrowserTab {
+  tab = open_tab(address, browser)
+  tab.click("Pause")
+  tab
+}
+
+// Chooses a closed path by its place in the list, once the search is over.
+pub fn choose_path(tab: BrowserTab, place: Int) {
+  wait(100ms)
+  tab.click(css(".cards li:nth-of-type({place}) .path"))
+}
+
+// The cards of the closed paths, once the search is over.
+pub fn listed_paths(tab: BrowserTab) -> List<Text> {
+  wait(100ms)
+  tab.texts(css(".path"))
+}
+
+// The current slide's number, and whether it's marked, as in "2 changed". It's "" if there's none.
+pub fn current_slide(tab: BrowserTab) -> Text { tab.texts(css(".is-current .show")).join(",") }
+
+pub fn chosen_shape(tab: BrowserTab) -> Text {
+  tab.texts(css(".shapes [aria-pressed=true]")).join(",")
+}
+
+// The first slide of the ticket's cases: a nudge off the cushion's stable path, seen close up.
+pub fn add_nudged_slide(tab: BrowserTab) {
+  choose_path(tab, 1)
+  for label in ["Nudge by 1°", "Zoom in", "Zoom in", "Twin", "Add slide"] { tab.click(label) }
 }

@@ -20,6 +20,8 @@ pub fn zoom_by(factor: F64) {
   @frame = Frame.around(point_of_shot(setup.shot), @frame.zoom * factor)
 }
 
+pub fn set_frame(frame: Frame) { @frame = frame }
+
 task notice_stillness {
   restart on setup.wall, @frame
 

@@ -15,10 +15,16 @@ pub var found: Catalog? = none
 var pinned = Catalog(setup.wall, setup.period)
 
 pub live chosen: Cycle? = @pinned.cycles.first()
-pub live is_searching = not (@found is some(catalog) and is_current(catalog))
+pub live is_searching =
+  not (@found is some(catalog) and is_current(catalog) and has_chosen(catalog))
 
 fn is_current(catalog: Catalog) -> Bool {
   catalog.wall == setup.wall and catalog.period == setup.period
+}
+
+// A slide can bring a path that the last search of its wall missed.
+fn has_chosen(catalog: Catalog) -> Bool {
+  @chosen is none or catalog.cycles.any(cycle => is_chosen(cycle))
 }
 
 // Each search starts from the chosen path, so that it's never missing from the list.
@@ -33,8 +39,11 @@ task keep_up {
 task follow_wall {
   restart on setup.wall, setup.period
 
-  pin(@chosen)
+  // A slide's path comes with its wall, and mustn't be moved.
+  if not is_current(@pinned) { pin(@chosen) }
 }
+
+pub fn restore(pinned: Catalog) { @pinned = pinned }
 
 fn pin(cycle: read Cycle?) {
   empty = Catalog(setup.wall, setup.period)

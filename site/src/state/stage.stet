@@ -1,0 +1,29 @@
+// All that a slide holds, as it is on the page.
+import ../rules/slide { Setting }
+import ./chart
+import ./closed
+import ./play
+import ./setup
+
+// How many settings have been put on the page.
+pub var showings = 0
+
+pub live setting = Setting {
+  scene: setup.scene,
+  path: closed.chosen?.phases,
+  frame: chart.frame,
+  has_twin: play.has_twin,
+  preview: play.preview,
+  speed: play.speed,
+}
+
+pub fn put(setting: Setting) {
+  @showings += 1
+  setup.restore(setting.scene)
+  closed.restore(setting.retraced())
+  chart.set_frame(setting.frame)
+  play.set_speed(setting.speed)
+  play.set_preview(setting.preview)
+  play.set_twin(setting.has_twin)
+  play.restart()
+}

@@ -1,0 +1,137 @@
+import json
+import test_tabs { BrowserTab, css, open_blank_tab, open_tab, wait }
+import ../helpers {
+  add_nudged_slide, choose_path, chosen_shape, corners_of, current_slide, handle_at, listed_paths,
+  open_paused, shot_of, type_shot,
+}
+import ../rules/vector { Vector }
+
+with test_tabs
+
+fn route(tab: BrowserTab) -> List<Vector> { corners_of(tab, "#table .route") }
+
+fn axes(tab: BrowserTab) -> List<Text> { tab.texts(css(".position, .angle")) }
+
+test "a slide brings back the path, the nudged shot, the zoom and the twin" {
+  tab = open_paused()
+  add_nudged_slide(tab)
+  (zoomed, nudged) = (axes(tab), shot_of(tab))
+  for label in ["Circle", "Show all", "Twin", "5 bounces"] { tab.click(label) }
+  tab.type("Preview", "10")
+  tab.type("Speed", "Fast")
+  expect current_slide(tab) == "1 changed" and axes(tab) != zoomed
+  tab.click("Show slide 1")
+  expect chosen_shape(tab) == "Cushion" and tab.texts(css(".periods [aria-pressed=true]")) == ["4"]
+  expect listed_paths(tab) == ["Stable length 6.234", "Unstable length 6.664"]
+  expect tab.texts(css(".path[aria-pressed=true]")) == ["Stable length 6.234"]
+  expect tab.texts(css("dd"))[..2] == ["1/4", "1.7786"]
+  expect axes(tab) == zoomed and tab.is_checked("Twin")
+  expect tab.value("Preview") == "many" and tab.value("Speed") == "normal"
+  expect shot_of(tab) == nudged and nudged.1 == 46.0 and current_slide(tab) == "1"
+  expect corners_of(tab, ".slide .route") == route(tab)
+}
+
+test "a slide is marked changed by all that it holds, and choosing it again brings it back" {
+  tab = open_paused()
+  choose_path(tab, 1)
+  tab.click("Add slide")
+  tab.click("Next bounce")
+  expect current_slide(tab) == "1"
+  match each(0..9) {
+    0 => tab.press_in("Handle 3, which the arrow keys move", "down")
+    1 => tab.type("Bend", "99")
+    2 => tab.click("Nudge by 1°")
+    3 => tab.click("2 bounces")
+    4 => choose_path(tab, 1)
+    5 => tab.click("Zoom in")
+    6 => tab.click("Twin")
+    7 => tab.type("Preview", "10")
+    else => tab.type("Speed", "Slow")
+  }
+
+  expect current_slide(tab) == "1 changed"
+  tab.click("Show slide 1")
+  expect current_slide(tab) == "1" and tab.is_visible("Bounce 0")
+}
+
+test "a slide isn't marked once the page is put back by hand" {
+  tab = open_paused("/?scene=pebble~100~0.3~60~3")
+  choose_path(tab, 1)
+  tab.click("Add slide")
+  for percent in ["90", "100"] { tab.type("Bend", percent) }
+  expect current_slide(tab) == "1"
+}
+
+test "after a reload, each slide brings back its own path and not its mirror image" {
+  tab = open_paused("/?scene=egg~100~0.3~60~4")
+  expect listed_paths(tab)[..2] == ["Stable length 6.855", "Stable length 6.855"]
+  var routes = List<List<Vector>>()
+  for place in [1, 2, 2] {
+    if routes.size == 2 {
+      tab.click("Ellipse")
+      tab.click("5 bounces")
+    }
+
+    choose_path(tab, place)
+    routes.push(route(tab))
+    tab.click("Add slide")
+  }
+
+  expect routes[0] != routes[1]
+  tab.reload()
+  expect current_slide(tab) == ""
+  for index, count in [4, 4, 2] {
+    tab.click("Show slide {index + 1}")
+    expect listed_paths(tab).size == count and route(tab) == routes[index]
+    expect tab.count(css(".path[aria-pressed=true]")) == 1 and current_slide(tab) == "{index + 1}"
+  }
+
+  expect tab.texts(css(".path[aria-pressed=true]")) == ["Neutral length 12.763"]
+  expect tab.texts(css("dd"))[0] == "2/5"
+}
+
+test "a link leaves the talk alone" {
+  tab = open_paused()
+  tab.click("Add slide")
+  saved = tab.stored(:local, "talk")
+  tab.visit("/?scene=egg~100~0.3~60~3")
+  expect chosen_shape(tab) == "Egg" and current_slide(tab) == ""
+  expect tab.stored(:local, "talk") == saved
+  tab.click("Show slide 1")
+  wait(500ms)
+  expect tab.address() == "/?scene=cushion~100~0.555~45~4"
+}
+
+test "a forty-first slide is refused" {
+  set_time_limit(120s)
+  tab = open_paused()
+  for _ in 0..40 { tab.click("Add slide") }
+  saved = tab.stored(:local, "talk")
+  tab.click("Add slide")
+  expect tab.is_visible("A talk can't have more than 40 slides.")
+  expect tab.count(css(".slide")) == 40 and current_slide(tab) == "40"
+  expect tab.stored(:local, "talk") == saved
+}
+
+test "the page says when the browser won't keep the talk, which still works" {
+  tab = open_paused()
+  tab.click("Add slide")
+  expect tab.count(css(".notice")) == 0
+  tab.set_storage_full(true)
+  for label in ["Egg", "Add slide", "Circle", "Add slide", "Show slide 2"] { tab.click(label) }
+  expect tab.has_text(css(".notice"), "won't keep the talk") and chosen_shape(tab) == "Egg"
+  tab.set_storage_full(false)
+  tab.click("Add slide")
+  expect tab.count(css(".notice")) == 0
+  tab.reload()
+  expect tab.count(css(".slide")) == 4
+}
+
+test "the page says when the kept talk is damaged, and doesn't erase it" {
+  tab = open_blank_tab()
+  tab.store(:local, "talk", "[1, 2")
+  tab.visit("/")
+  expect tab.is_visible("The talk that this browser kept can't be read.")
+  tab.click("Add slide")
+  expect tab.stored(:local, "talk.unread") == "[1, 2"
+}
