@@ -1,8 +1,8 @@
 import site
-import widgets/shortcuts
 import widgets/toasts { ToastList }
 import widgets/tooltips { Tooltips }
 import ./state/commands
+import ./state/stage
 import ./views/ball { PathControls, PlayControls }
 import ./views/chart { Chart, Legend, ZoomButtons }
 import ./views/cue { ShotFields }
@@ -17,12 +17,7 @@ import ./views/toolbar { Toolbar }
 const config = site.Config { base: "./" }
 
 view Page() {
-  var listener = shortcuts.Listener()
-
-  <main
-    class="dark"
-    on.keydown={if @listener.press(event, commands.all) is some(action) { commands.run(action) }}
-  >
+  <main class="dark" on.keydown={commands.press(event)}>
     <header class="masthead">
       <h1>"Billiards in Any Oval"</h1>
       <ShapePicker/>
@@ -37,7 +32,8 @@ view Page() {
       <section class="panel">
         <header><h2>"Every bounce"</h2><Legend/><ZoomButtons/></header>
         <Chart/>
-        <footer><ShotFields/><PathControls/></footer>
+        // A new key drops a number that was half typed when a slide was shown.
+        <footer><ShotFields key={stage.showings}/><PathControls/></footer>
       </section>
     </div>
     <div class="shelves"><TalkPanel/><Gallery/></div>

@@ -5,10 +5,11 @@ import ./drag
 import ./history
 import ./play
 import ./setup
+import ./slides
 
-pub type Action = play | step | restart | twin | dissolve | undo | redo | cancel | help
+pub type Action = play | step | restart | twin | dissolve | undo | redo | cancel | help | next_slide | previous_slide
 
-pub const all: List<Command<Action>> = [
+const on_table: List<Command<Action>> = [
   Command { id: Action.play, label: "Play or pause", keys: "p" },
   Command { id: Action.step, label: "Go to the next bounce", keys: "n" },
   Command { id: Action.restart, label: "Shoot again", keys: "r" },
@@ -20,11 +21,29 @@ pub const all: List<Command<Action>> = [
   Command { id: Action.help, label: "Show this guide", keys: "?" },
 ]
 
+const in_talk: List<Command<Action>> = [
+  Command { id: Action.next_slide, label: "Show the next slide", keys: "pagedown" },
+  Command { id: Action.previous_slide, label: "Show the previous slide", keys: "pageup" },
+]
+
+pub const all = on_table + in_talk
+
+var listener = shortcuts.Listener()
 pub var shows_guide = false
 
 pub fn show_guide(is_shown: Bool) { @shows_guide = is_shown }
 
-pub fn run(action: Action) {
+pub fn press(key: KeyEvent) {
+  if @listener.press(key, on_table) is some(action) { return run(action) }
+
+  // A clicker has to work wherever the focus was left. Without a talk, its keys scroll the page.
+  if slides.entries.is_empty() { return }
+  if @listener.press(KeyEvent { ..key, in_text_field: false }, in_talk) is some(action) {
+    run(action)
+  }
+}
+
+fn run(action: Action) {
   match action {
     :play => play.toggle_playing()
     :step => play.step()
@@ -35,5 +54,7 @@ pub fn run(action: Action) {
     :redo => history.go_forward()
     :cancel => drag.cancel()
     :help => show_guide(true)
+    :next_slide => slides.turn(1)
+    :previous_slide => slides.turn(-1)
   }
 }

@@ -53,3 +53,13 @@ pub fn show(index: Size) {
     )
   }
 }
+
+// The slide that's this many on from the current one, or the first if none is current.
+pub fn index_after(count: Int) -> Size? {
+  index = @current_index.map(current => current + count) else 0
+  if 0 <= index < @entries.size { index } else { none }
+}
+
+pub fn turn(count: Int) {
+  if index_after(count) is some(index) { show(index) }
+}

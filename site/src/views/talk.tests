@@ -1,4 +1,3 @@
-import json
 import test_tabs { BrowserTab, css, open_blank_tab, open_tab, wait }
 import ../helpers {
   add_nudged_slide, choose_path, chosen_shape, corners_of, current_slide, handle_at, listed_paths,
@@ -134,4 +133,85 @@ test "the page says when the kept talk is damaged, and doesn't erase it" {
   expect tab.is_visible("The talk that this browser kept can't be read.")
   tab.click("Add slide")
   expect tab.stored(:local, "talk.unread") == "[1, 2"
+}
+
+fn add_bends(tab: BrowserTab) {
+  choose_path(tab, 1)
+  tab.click("Add slide")
+  tab.type("Bend", "40")
+  tab.click("Add slide")
+  tab.type("Bend", "60")
+  choose_path(tab, 1)
+  tab.click("Add slide")
+}
+
+test "Page Down and Page Up go through the slides, and stop Order to chaos" {
+  tab = open_paused()
+  add_bends(tab)
+  tab.click("Show slide 1")
+  tab.press("pagedown")
+  wait(100ms)
+  expect tab.texts(css(".path[aria-pressed=true]")) == ["Stable length 6.363"]
+  expect tab.texts(css("dd"))[1] == "-1.7155"
+  tab.press("pagedown")
+  expect listed_paths(tab) == ["Stable length 6.320", "Unstable length 6.578"]
+  expect tab.count(css(".chosen")) == 0 and current_slide(tab) == "3"
+  tab.click("Next bounce")
+  tab.press("pagedown")
+  expect tab.is_visible("Bounce 1") and current_slide(tab) == "3"
+  tab.press("o")
+  wait(1500ms)
+  expect tab.is_visible("Hold it there")
+  tab.press("pageup")
+  wait(1s)
+  expect tab.value("Bend") == "40" and current_slide(tab) == "2"
+}
+
+test "the clicker works from any field, and leaves the field alone past the ends" {
+  set_time_limit(120s)
+  tab = open_paused()
+  add_bends(tab)
+  tab.click("Show slide 1")
+  for field in ["Bend", "Start angle", "Speed"] {
+    for index, key in ["pageup", "pagedown", "pagedown", "pagedown", "pageup", "pageup"] {
+      tab.press_in(field, key)
+      expect current_slide(tab) == ["1", "2", "3", "3", "2", "1"][index]
+    }
+  }
+}
+
+test "with none current, either key shows the first slide" {
+  tab = open_paused()
+  for label in ["Egg", "Add slide", "Circle", "Add slide"] { tab.click(label) }
+  tab.reload()
+  tab.press(each("pagedown", "pageup"))
+  expect current_slide(tab) == "1" and chosen_shape(tab) == "Egg"
+}
+
+test "with no slides, the keys still move the slider" {
+  tab = open_paused()
+  _ = tab.bounding_box("Bend")  // Only Chromium moves a slider by these keys.
+  tab.press_in("Bend", "pagedown")
+  expect tab.value("Bend") == "90"
+}
+
+test "a number that's half typed doesn't get into the next slide" {
+  tab = open_paused()
+  for label in ["Add slide", "Egg", "Add slide"] { tab.click(label) }
+  tab.type("Start angle", "7")
+  tab.press("pageup")
+  expect tab.value("Start angle") == "45"
+  tab.click("Next bounce")
+  expect current_slide(tab) == "1"
+}
+
+test "a slide ends a drag" {
+  tab = open_paused()
+  for label in ["Circle", "Add slide", "Egg", "Add slide"] { tab.click(label) }
+  tab.point_at(css("#chart"), 300.0, 200.0)
+  tab.pointer_down()
+  tab.press("pageup")
+  tab.point_at(css("#chart"), 320.0, 220.0)
+  tab.pointer_up()
+  expect current_slide(tab) == "1" and shot_of(tab) == (55.5, 45.0)
 }
