@@ -89,3 +89,17 @@ pub fn add_nudged_slide(tab: BrowserTab) {
   choose_path(tab, 1)
   for label in ["Nudge by 1°", "Zoom in", "Zoom in", "Twin", "Add slide"] { tab.click(label) }
 }
+
+// Adds a slide of each of these tables, with its name as the caption.
+pub fn add_slides(tab: BrowserTab, shapes: [Str]) {
+  for shape in shapes {
+    tab.click(shape)
+    tab.click("Add slide")
+    tab.type(css(".is-current input"), shape)
+  }
+}
+
+// The slides' captions, in their order.
+pub fn captions(tab: BrowserTab) -> Text {
+  List.filled_by(tab.count(css(".slide")), index => tab.value("Caption of slide {index + 1}")).join(" ")
+}

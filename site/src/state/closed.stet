@@ -15,6 +15,7 @@ pub var found: Catalog? = none
 var pinned = Catalog(setup.wall, setup.period)
 
 pub live chosen: Cycle? = @pinned.cycles.first()
+
 pub live is_searching =
   not (@found is some(catalog) and is_current(catalog) and has_chosen(catalog))
 

@@ -7,7 +7,18 @@ import ./play
 import ./setup
 import ./slides
 
-pub type Action = play | step | restart | twin | dissolve | undo | redo | cancel | help | next_slide | previous_slide
+pub type Action =
+  | play
+  | step
+  | restart
+  | twin
+  | dissolve
+  | undo
+  | redo
+  | cancel
+  | help
+  | next_slide
+  | previous_slide
 
 const on_table: List<Command<Action>> = [
   Command { id: Action.play, label: "Play or pause", keys: "p" },

@@ -2,15 +2,15 @@
 import storage
 import widgets/toasts
 import ../rules/cycle { is_same_path }
-import ../rules/slide { Setting, Slide }
-import ../rules/talk { Talk, most_slides }
+import ../rules/slide { Caption, Layout, Setting, Slide, longest_caption }
+import ../rules/talk { Part, Talk, most_slides }
 import ./closed
 import ./drag
 import ./history
 import ./stage
 
 live kept = storage.slot("talk", Talk(), shows_notice: false)
-var current_id: Int? = none
+pub var current_id: Int? = none
 
 pub live entries = @kept.value.entries
 pub live is_unkept = @kept.has_failed
@@ -35,10 +35,27 @@ pub live is_changed = @saved_setting is some(saved)
 
 pub fn add() {
   (slide, after) = (Slide { caption: "", layout: :both, setting: stage.setting }, @current_id)
-  @current_id = @kept.change(talk => talk.add(slide, after)) else {
-    return toasts.show("A talk can't have more than {most_slides} slides.", kind: :warning)
-  }
+  @current_id = @kept.change(talk => talk.add(slide, after))
+    else return toasts.show("A talk can't have more than {most_slides} slides.", kind: :warning)
 }
+
+pub fn number_of(id: Int) -> Int? { @kept.value.index_of(id).map(index => index + 1) }
+
+pub fn delete(id: Int) { @kept.change(talk => talk.delete(id)) }
+pub fn move(id: Int, place: Int) { @kept.change(talk => talk.move(id, place)) }
+pub fn update(id: Int) { revise(id, :setting(stage.setting)) }
+pub fn set_layout(id: Int, layout: Layout) { revise(id, :layout(layout)) }
+
+pub fn set_caption(id: Int, text: Str) {
+  caption = Caption.of(text) else return toasts.show(
+    "A caption can't have more than {longest_caption} characters.",
+    kind: :warning,
+  )
+
+  revise(id, :caption(caption))
+}
+
+fn revise(id: Int, part: Part) { @kept.change(talk => talk.revise(id, part)) }
 
 pub fn show(index: Size) {
   entry = @entries[index]

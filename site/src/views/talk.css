@@ -6,19 +6,11 @@
 .commands h2 { margin-bottom: 4px }
 .commands button { justify-content: start }
 
-.slides { display: flex; flex: 1 1 0; gap: 8px; margin: 0; padding: 2px; overflow-x: auto; list-style: none; scrollbar-width: thin }
-.slide { display: grid; gap: 4px; width: 14em; padding: 6px; border: 1px solid #ffffff14; border-radius: 10px; background: var(--night) }
-.slide:hover { border-color: #ffffff50 }
-.slide.is-current { border-color: var(--cue); box-shadow: 0 0 0 1px var(--cue) }
+.slides { position: relative; flex: 1 1 0; flex-wrap: nowrap; gap: 8px; min-width: 0; padding: 2px; overflow-x: auto; scrollbar-width: thin }
 
-.show { position: relative; padding: 0 }
-.show svg { display: block; width: 100%; height: 5.2em }
-.number { position: absolute; top: 0; left: 4px }
-.badge { position: absolute; right: 0; bottom: 0 }
-
-polygon { vector-effect: non-scaling-stroke; stroke-linejoin: round }
-.cloth { fill: var(--cloth); stroke: #cfe3dc80 }
-.route { fill: none; stroke: var(--tone); stroke-width: 1.5 }
+/* The card has its own frame, and the handle that drags it lies in its corner. */
+.slides > :global(li) { position: relative; flex: none; gap: 0; padding: 0; border: 0; background: none }
+.slides > :global(li > button) { position: absolute; z-index: 1; top: 3px; right: 3px; margin: 0 }
 
 @media (width < 1100px) {
   .talk { flex-basis: 100% }

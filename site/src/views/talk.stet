@@ -2,10 +2,9 @@
 import browser
 import icons { Icon }
 import page
-import ../rules/slide { Setting }
-import ../rules/talk { Entry }
+import extra/sortable { Sortable }
 import ../state/slides
-import ./picture
+import ./slide_card { SlideCard }
 
 pub view TalkPanel() {
   <section class="panel talk" aria-label="Talk">
@@ -25,50 +24,38 @@ pub view TalkPanel() {
 }
 
 view Slides() {
-  // A slide that was added, or shown by a key, may be out of sight. Only the row is scrolled, so
-  // that the pictures stay where they are.
-  task reveal_current {
-    restart on slides.current_index
+  task follow_current {
+    restart on slides.current_id
 
-    await next_draw()
-    row = page.rect("#slides") else return
-    card = page.rect("#slides li:has(.is-current)") else return
-    beyond = min(card.x - row.x, 0.0) + max(card.x + card.width - row.x - row.width, 0.0)
-    document.element("ul#slides").scroll_by(beyond, 0.0)
+    await bring_into_view(".slides li:has(.is-current)")
   }
 
-  <ul id="slides" class="slides" aria-label="Slides">
-    for index, entry in slides.entries key entry.id { <li><Card entry={entry} index={index}/></li> }
-  </ul>
-}
+  task follow_moves {
+    restart on slides.entries.map(entry => entry.id)
 
-view Card(entry: Entry, index: Size) {
-  live is_current = slides.current_index == index
+    await bring_into_view(".slides li:focus-within")
+  }
 
-  <div class="slide" class.is-current={@is_current}>
-    <button
-      class="plain show"
-      aria-label="Show slide {index + 1}"
-      aria-current={@is_current}
-      on.click={slides.show(index)}
-    >
-      <Thumbnail setting={entry.slide.setting}/>
-      <strong class="number">"{index + 1}"</strong>
-      if @is_current and slides.is_changed { <span class="badge warning">"changed"</span> }
-    </button>
-  </div>
-}
-
-view Thumbnail(setting: Setting) {
-  live catalog = setting.retraced()
-
-  <svg viewBox={picture.box_round(@catalog.wall)} aria-hidden="true">
-    <polygon class="cloth" points={picture.outline(@catalog.wall, 64)}/>
-    if @catalog.cycles.first() is some(cycle) {
-      <polygon
-        class="route is-{cycle.stability().name}"
-        points={picture.trace_through(cycle.points)}
-      />
+  <Sortable
+    id={entry => entry.id}
+    class="slides"
+    items={slides.entries}
+    name={entry => "slide {slides.number_of(entry.id) else 0}"}
+    label="Slides"
+    flow={:across}
+    by_handle_only
+    on.move={slides.move(value.id, value.to.index)}
+  >
+    view row(entry) {
+      if slides.number_of(entry.id) is some(number) { <SlideCard entry={entry} number={number}/> }
     }
-  </svg>
+  </Sortable>
+}
+
+// Only the row is scrolled, so that the pictures stay where they are.
+fn bring_into_view(selector: Str) {
+  await next_draw()
+  (row, card) = (page.rect(".slides") else return, page.rect(selector) else return)
+  beyond = min(card.x - row.x, 0.0) + max(card.x + card.width - row.x - row.width, 0.0)
+  document.element("ul.slides").scroll_by(beyond, 0.0)
 }

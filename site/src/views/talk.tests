@@ -215,3 +215,33 @@ test "a slide ends a drag" {
   tab.pointer_up()
   expect current_slide(tab) == "1" and shot_of(tab) == (55.5, 45.0)
 }
+
+fn is_in_row(tab: BrowserTab, target: Str) -> Bool {
+  (row, box) = (tab.bounding_box(css(".slides")), tab.bounding_box(target))
+  row.x <= box.x and box.x + box.width <= row.x + row.width
+}
+
+test "the row scrolls to the slide that's added, shown or moved" {
+  tab = open_paused()
+  for _ in 0..6 { tab.click("Add slide") }
+  expect is_in_row(tab, "Show slide 6") and not is_in_row(tab, "Show slide 1")
+  for _ in 0..5 { tab.press("pageup") }
+  expect is_in_row(tab, "Show slide 1")
+  tab.press_in("Move slide 4 later", "enter")
+  tab.press("enter")
+  expect is_in_row(tab, "Show slide 6")
+}
+
+test "the talk and both pictures fit the window, and the page fits a phone" {
+  tab = open_paused()
+  for _ in 0..6 { tab.click("Add slide") }
+  for part in ["#table", "#chart", ".talk"] {
+    box = tab.bounding_box(css(part))
+    expect box.y >= 0.0 and box.y + box.height <= 800.0
+  }
+
+  for width in [360, 900, 1180, 1280] {
+    tab.resize(width, 800)
+    expect not tab.overflows_horizontally(css("html"))
+  }
+}

@@ -1,0 +1,97 @@
+import test_tabs { BrowserTab, css, open_tab }
+import ../helpers { add_slides, captions, chosen_shape, current_slide, open_paused }
+
+with test_tabs
+
+test "a slide is added after the current one, and any slide can be moved or deleted" {
+  tab = open_paused()
+  add_slides(tab, ["Circle", "Egg", "Pebble"])
+  expect tab.is_disabled("Move slide 1 earlier") and tab.is_disabled("Move slide 3 later")
+  tab.click("Show slide 1")
+  add_slides(tab, ["Ellipse"])
+  expect captions(tab) == "Circle Ellipse Egg Pebble"
+  tab.press_in("Move slide 2 later", "enter")
+  expect captions(tab) == "Circle Egg Ellipse Pebble" and tab.is_focused("Move slide 3 later")
+  tab.click("Move slide 4 earlier")
+  tab.click("Delete slide 1")
+  expect captions(tab) == "Egg Pebble Ellipse" and current_slide(tab) == "3"
+}
+
+test "a slide can be dragged by its handle" {
+  tab = open_paused()
+  add_slides(tab, ["Circle", "Egg", "Pebble"])
+  tab.drag("Move slide 1", "Move slide 3")
+  expect captions(tab) == "Egg Pebble Circle" and current_slide(tab) == "2"
+}
+
+test "deleting the current slide leaves the table, and the next slide goes last" {
+  tab = open_paused()
+  add_slides(tab, ["Circle", "Egg", "Pebble"])
+  tab.click("Show slide 1")
+  tab.click("Delete slide 1")
+  expect current_slide(tab) == "" and chosen_shape(tab) == "Circle"
+  add_slides(tab, ["Ellipse"])
+  expect captions(tab) == "Egg Pebble Ellipse"
+}
+
+test "Update takes the page, and keeps the caption and the layout" {
+  tab = open_paused()
+  add_slides(tab, ["Circle", "Egg"])
+  tab.type("Layout of slide 2", "Chart")
+  tab.click("Pebble")
+  expect current_slide(tab) == "2 changed"
+  tab.click("Update slide 2")
+  expect current_slide(tab) == "2"
+  tab.reload()
+  for index, shape in ["Circle", "Pebble"] {
+    tab.click("Show slide {index + 1}")
+    expect chosen_shape(tab) == shape
+    expect tab.value("Layout of slide {index + 1}") == ["both", "chart_only"][index]
+  }
+
+  expect captions(tab) == "Circle Egg"
+}
+
+test "a caption or a layout doesn't take what's been improvised into the slide" {
+  tab = open_paused()
+  add_slides(tab, ["Circle"])
+  tab.click("Egg")
+  tab.type("Caption of slide 1", "Round")
+  tab.type("Layout of slide 1", "Table")
+  expect current_slide(tab) == "1 changed"
+  tab.click("Show slide 1")
+  expect chosen_shape(tab) == "Circle"
+}
+
+test "a caption has up to 100 characters, however many bytes they take" {
+  tab = open_paused()
+  tab.click("Add slide")
+  caption = "𝜃é".repeat(50)
+  tab.paste("Caption of slide 1", caption)
+  tab.press("x")
+  expect tab.is_visible("A caption can't have more than 100 characters.")
+  expect captions(tab) == caption
+  tab.reload()
+  expect captions(tab) == caption
+}
+
+test "two tabs keep each other's slides and captions" {
+  (first, second) = (open_paused(), open_paused())
+  add_slides(first, ["Circle"])
+  add_slides(second, ["Egg"])
+  add_slides(first, ["Pebble"])
+  expect captions(second) == "Circle Pebble Egg" and current_slide(second) == "3"
+  first.click("Delete slide 3")
+  expect captions(second) == "Circle Pebble" and current_slide(second) == ""
+  expect chosen_shape(second) == "Egg"
+}
+
+test "a tab that missed another's save doesn't erase it" {
+  tab = open_paused()
+  add_slides(tab, ["Circle"])
+  elsewhere = open_paused("/", browser: "other")
+  add_slides(elsewhere, ["Ellipse", "Egg"])
+  tab.store(:local, "talk", elsewhere.stored(:local, "talk"), is_heard: false)
+  tab.click("Update slide 1")
+  expect captions(tab) == "Ellipse Egg"
+}
