@@ -16,6 +16,8 @@ pub type Talk { pub readonly entries: List<Entry>, next_id: Int }
     every earlier in 0..later { @entries[earlier].id != @entries[later].id }
   }
 
+  // Nor is one ever used again.
+  claim every method { @next_id >= old @next_id }
 pub Talk is Json
 
 pub fn Talk.new() -> Talk { Talk { entries: [], next_id: 1 } }
@@ -117,4 +119,15 @@ pub fn Talk.revise(edit self, id: Int, part: Part) {
     :layout(layout) => @entries[index].slide.layout = layout
     :setting(setting) => @entries[index].slide.setting = setting
   }
+}
+
+// Undoes or redoes a change that led between two talks. It's refused unless the slides are still as
+// that change left them, since it would otherwise erase what another tab has done.
+pub fn Talk.retake(edit self, from: Talk, to: Talk) -> Bool {
+  claim result == (old @entries == from.entries)
+  claim if result { identical(@entries, to.entries) } else { identical(self, old self) }
+
+  if @entries != from.entries { return false }
+  self = Talk { entries: to.entries, next_id: max(@next_id, to.next_id) }
+  true
 }

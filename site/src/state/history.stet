@@ -1,17 +1,24 @@
 // Undo and redo. A step ends when the scene comes to rest, so a drag or a held key makes just one.
+// A change to the talk, or showing a slide, is a step by itself.
 import extra/undo
 import ../rules/scene { Scene }
 import ./drag
 import ./setup
+import ./slides { Change }
 
 const rest = 400ms
 
-// The scene as it was at the end of the latest step.
-var settled = setup.scene
-var steps = undo.History<Scene>.new(max_steps: 200)
+// The scene as it was at the end of a step, and what else that step did.
+data Step { scene: Scene, change: Change? = none }
 
-pub live can_undo = @steps.can_undo() or setup.scene != @settled
-pub live can_redo = @steps.can_redo() and setup.scene == @settled
+var latest = Step { scene: setup.scene }
+var steps = undo.History<Step>.new(max_steps: 200)
+
+// The slide whose caption the latest step is still taking keys for.
+var typing_in: Int? = none
+
+pub live can_undo = @steps.can_undo() or setup.scene != @latest.scene
+pub live can_redo = @steps.can_redo() and setup.scene == @latest.scene
 
 task watch {
   run while drag.grip is none and not setup.dissolve.running
@@ -23,21 +30,56 @@ task watch {
 
 // Call this before a change that would wipe out a wall, since the wall may not have come to rest.
 pub fn end_step() {
-  if setup.scene == @settled { return }
-  @steps.record(@settled)
-  @settled = setup.scene
+  if setup.scene != @latest.scene { push(Step { scene: setup.scene }) }
 }
 
-pub fn go_back() {
-  drag.let_go()
+fn push(step: Step) {
+  end_typing()
+  @steps.record(@latest)
+  @latest = step
+}
+
+// Call this before the change's setting is put on the page.
+pub fn record(change: Change) {
+  if change.before == change.after { return }
   end_step()
-  @steps.undo(edit @settled)
-  setup.restore(@settled)
+  push(Step { scene: change.after.setting?.scene else setup.scene, change })
+}
+
+// The keys of one caption make one step, unless something else comes between them.
+pub fn record_typing(id: Int, change: Change) {
+  if change.before == change.after { return }
+  if @typing_in == id and edit @latest.change is some(begun) and begun.after == change.before {
+    begun.after = change.after
+  } else {
+    record(change)
+    @typing_in = id
+  }
+}
+
+pub fn end_typing() { @typing_in = none }
+
+pub fn go_back() {
+  finish()
+  undone = copy @latest.change
+  if @steps.undo(edit @latest) and undone is some(change) {
+    slides.retake(change.after, change.before)
+  }
+
+  setup.restore(@latest.scene)
 }
 
 pub fn go_forward() {
+  finish()
+  if @steps.redo(edit @latest) and @latest.change is some(change) {
+    slides.retake(change.before, change.after)
+  }
+
+  setup.restore(@latest.scene)
+}
+
+fn finish() {
   drag.let_go()
+  end_typing()
   end_step()
-  @steps.redo(edit @settled)
-  setup.restore(@settled)
 }

@@ -5,9 +5,12 @@ import ../rules/cycle { is_same_path }
 import ../rules/slide { Caption, Layout, Setting, Slide, longest_caption }
 import ../rules/talk { Part, Talk, most_slides }
 import ./closed
-import ./drag
 import ./history
 import ./stage
+
+// What a change is about, as it was before it or after. A part that it leaves alone is none.
+pub data State { current_id: Int?, talk: Talk? = none, setting: Setting? = none }
+pub data Change { before: State, after: State }
 
 live kept = storage.slot("talk", Talk(), shows_notice: false)
 pub var current_id: Int? = none
@@ -33,42 +36,74 @@ live has_saved_path = if closed.chosen is some(cycle) {
 pub live is_changed = @saved_setting is some(saved)
   and not (@has_saved_path and Setting { ..stage.setting, path: saved.path } == saved)
 
-pub fn add() {
-  (slide, after) = (Slide { caption: "", layout: :both, setting: stage.setting }, @current_id)
-  @current_id = @kept.change(talk => talk.add(slide, after))
-    else return toasts.show("A talk can't have more than {most_slides} slides.", kind: :warning)
-}
-
 pub fn number_of(id: Int) -> Int? { @kept.value.index_of(id).map(index => index + 1) }
 
-pub fn delete(id: Int) { @kept.change(talk => talk.delete(id)) }
-pub fn move(id: Int, place: Int) { @kept.change(talk => talk.move(id, place)) }
-pub fn update(id: Int) { revise(id, :setting(stage.setting)) }
-pub fn set_layout(id: Int, layout: Layout) { revise(id, :layout(layout)) }
+pub fn add() {
+  slide = Slide { caption: "", layout: :both, setting: stage.setting }
+  change = edit_talk((talk, id) => id = talk.add(slide, id) else id)
+  if change.before == change.after {
+    return toasts.show("A talk can't have more than {most_slides} slides.", kind: :warning)
+  }
 
-pub fn set_caption(id: Int, text: Str) {
-  caption = Caption.of(text) else return toasts.show(
-    "A caption can't have more than {longest_caption} characters.",
-    kind: :warning,
-  )
-
-  revise(id, :caption(caption))
+  carry_out(change)
 }
 
-fn revise(id: Int, part: Part) { @kept.change(talk => talk.revise(id, part)) }
+pub fn delete(id: Int) { carry_out(edit_talk((talk, _) => talk.delete(id))) }
+pub fn move(id: Int, place: Int) { carry_out(edit_talk((talk, _) => talk.move(id, place))) }
+pub fn update(id: Int) { carry_out(revise(id, :setting(stage.setting))) }
+pub fn set_layout(id: Int, layout: Layout) { carry_out(revise(id, :layout(layout))) }
 
-pub fn show(index: Size) {
-  entry = @entries[index]
-  drag.let_go()
-  history.end_step()
-  @current_id = entry.id
-  stage.put(entry.slide.setting)
-  if entry.slide.setting.path is not none and closed.chosen is none {
-    toasts.show(
-      "Slide {index + 1}'s saved path couldn't be retraced, so none is chosen.",
+pub fn set_caption(id: Int, text: Str) {
+  caption = Caption.of(text) else {
+    return toasts.show(
+      "A caption can't have more than {longest_caption} characters.",
       kind: :warning,
     )
   }
+
+  history.record_typing(id, revise(id, :caption(caption)))
+}
+
+fn revise(id: Int, part: Part) -> Change { edit_talk((talk, _) => talk.revise(id, part)) }
+
+// Changes the newest saved talk, which may be another tab's. The closure also gets the current
+// slide's id, to change if it likes.
+fn edit_talk(make_change: pure fn(edit Talk, edit Int?)) -> Change {
+  first_id = @current_id
+  @kept.change(talk => {
+    before = State { current_id: first_id, talk }
+    var id = first_id
+    make_change(edit talk, edit id)
+    Change { before, after: State { current_id: id, talk } }
+  })
+}
+
+pub fn show(index: Size) {
+  entry = @entries[index]
+  before = State { current_id: @current_id, setting: stage.setting }
+  after = State { current_id: entry.id, setting: entry.slide.setting }
+  carry_out(Change { before, after })
+}
+
+fn carry_out(change: Change) {
+  history.record(change)
+  enter(change.after)
+}
+
+// Undoes or redoes a change.
+pub fn retake(from: State, to: State) {
+  if from.talk is some(was) and to.talk is some(wanted) {
+    if not @kept.change(talk => talk.retake(was, wanted)) {
+      toasts.show("Another tab has changed the talk since, so its slides are left as they are.")
+    }
+  }
+
+  enter(to)
+}
+
+fn enter(state: State) {
+  @current_id = state.current_id
+  if state.setting is some(setting) { stage.put(setting) }
 }
 
 // The slide that's this many on from the current one, or the first if none is current.

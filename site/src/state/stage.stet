@@ -1,7 +1,9 @@
 // All that a slide holds, as it is on the page.
+import widgets/toasts
 import ../rules/slide { Setting }
 import ./chart
 import ./closed
+import ./drag
 import ./play
 import ./setup
 
@@ -19,6 +21,7 @@ pub live setting = Setting {
 
 pub fn put(setting: Setting) {
   @showings += 1
+  drag.let_go()
   setup.restore(setting.scene)
   closed.restore(setting.retraced())
   chart.set_frame(setting.frame)
@@ -26,4 +29,7 @@ pub fn put(setting: Setting) {
   play.set_preview(setting.preview)
   play.set_twin(setting.has_twin)
   play.restart()
+  if setting.path is not none and closed.chosen is none {
+    toasts.show("This slide's saved path couldn't be retraced, so none is chosen.", kind: :warning)
+  }
 }

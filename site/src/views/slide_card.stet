@@ -2,6 +2,7 @@
 import icons { Icon }
 import ../rules/slide { Layout, Setting }
 import ../rules/talk { Entry }
+import ../state/history
 import ../state/slides
 import ./picture
 
@@ -24,6 +25,7 @@ pub view SlideCard(entry: Entry, number: Int) {
       placeholder="Caption"
       value="{entry.slide.caption}"
       on.input={slides.set_caption(entry.id, value)}
+      on.blur={history.end_typing()}
     />
     <div class="tools"><Tools id={entry.id} layout={entry.slide.layout} number={number}/></div>
   </div>

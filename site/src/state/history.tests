@@ -1,0 +1,136 @@
+import random
+import test_tabs { BrowserTab, css, wait }
+import ../helpers {
+  add_nudged_slide, add_slides, captions, chosen_shape, current_slide, drag, handle_at, open_paused,
+}
+
+with test_tabs
+
+fn slide_pictures(tab: BrowserTab) -> List<Text?> {
+  List.filled_by(
+    tab.count(css(".slide")),
+    index => tab.attribute(css(".slides li:nth-of-type({index + 1}) .cloth"), "points"),
+  )
+}
+
+test "Undo takes back a deletion and a move, and a wall that a slide replaced" {
+  tab = open_paused()
+  add_slides(tab, ["Egg", "Pebble", "Circle"])
+  tab.click("Show slide 1")
+  tab.click("Add slide")
+  tab.type("Caption of slide 2", "Again")
+  tab.click("Move slide 2 later")
+  tab.click("Delete slide 2")
+  expect captions(tab) == "Egg Again Circle"
+  for _ in 0..2 { tab.click("Undo") }
+  expect captions(tab) == "Egg Again Pebble Circle" and current_slide(tab) == "2"
+
+  (pictures, (x, y)) = (slide_pictures(tab), handle_at(tab, 1))
+  drag(tab, "#table", (F64(x), F64(y)), (F64(x) - 9.0, F64(y)))
+  tab.click("Show slide 4")
+  tab.click("Undo")
+  expect handle_at(tab, 1) == (x - 9, y) and current_slide(tab) == "2 changed"
+  expect slide_pictures(tab) == pictures
+  for number in [1, 2] {
+    tab.click("Show slide {number}")
+    expect handle_at(tab, 1) == (x, y)
+  }
+}
+
+test "undoing a showing brings back the path, the zoom and the twin that it replaced" {
+  tab = open_paused()
+  tab.click("Add slide")
+  add_nudged_slide(tab)
+  tab.click("Show slide 1")
+  expect not tab.is_checked("Twin") and tab.is_disabled("Zoom out")
+  tab.click("Undo")
+  expect current_slide(tab) == "2" and tab.texts(css("dd"))[1] == "1.7786"
+  expect tab.is_checked("Twin") and tab.is_enabled("Zoom out")
+  tab.click("Redo")
+  expect current_slide(tab) == "1" and tab.count(css(".chosen")) == 0
+}
+
+test "undoing anything else leaves the zoom and the twin alone" {
+  tab = open_paused()
+  for label in ["Add slide", "Egg", "Zoom in", "Twin", "Undo", "Undo"] { tab.click(label) }
+  expect tab.count(css(".slide")) == 0 and chosen_shape(tab) == "Cushion"
+  expect tab.is_checked("Twin") and tab.is_enabled("Zoom out") and tab.is_disabled("Undo")
+}
+
+test "a caption is one step each time that its field is entered" {
+  tab = open_paused()
+  tab.click("Add slide")
+  for caption in ["Rings", "Chaos"] {
+    tab.type("Caption of slide 1", caption)
+    tab.focus("Guide")
+  }
+
+  for caption in ["Rings", ""] {
+    tab.click("Undo")
+    expect captions(tab) == caption and current_slide(tab) == "1"
+  }
+}
+
+test "what changes nothing isn't a step" {
+  tab = open_paused()
+  for label in ["Add slide", "Show slide 1", "Update slide 1", "Undo"] { tab.click(label) }
+  expect tab.is_disabled("Undo")
+}
+
+test "Undo and Redo never erase another tab's slide, and still bring back a wall" {
+  (first, second) = (open_paused(), open_paused())
+  for label in ["Egg", "Add slide", "Circle", "Add slide"] { first.click(label) }
+  first.click("Undo")
+  add_slides(second, ["Pebble"])
+  saved = second.stored(:local, "talk")
+  first.click("Redo")
+  expect first.has_text(css(".toasts"), "Another tab has changed the talk")
+  for _ in 0..3 { first.press_in("Guide", "ctrl+z") }
+  expect chosen_shape(first) == "Egg" and second.stored(:local, "talk") == saved
+
+  // What this tab does afterward can be undone.
+  first.click("Delete slide 2")
+  first.click("Undo")
+  expect captions(second) == " Pebble"
+}
+
+// Each move is one step, so long as it changes something.
+fn make_move(tab: BrowserTab, edit dice: random.Rng, count: Int) {
+  size = tab.count(css(".slide"))
+  number = 1 + dice.below(max(size, 1))
+  match if size < 2 { 0 } else { dice.below(7) } {
+    0 => tab.click("Add slide")
+    1 => tab.click("Delete slide {number}")
+    2 => tab.click(if number == 1 { "Move slide 1 later" } else { "Move slide {number} earlier" })
+    3 => tab.type("Caption of slide {number}", "c{count}")
+    4 => tab.click("Show slide {number}")
+    5 => tab.click("Update slide {number}")
+    else => tab.click(["Egg", "Pebble", "Circle"][count % 3])
+  }
+}
+
+fn all_of(tab: BrowserTab) -> (Text, Text, Text, List<Text?>) {
+  (captions(tab), current_slide(tab), chosen_shape(tab), slide_pictures(tab))
+}
+
+test "Undo and Redo retrace any run of moves, a step at a time" {
+  set_time_limit(120s)
+  var dice = random.new(each(1, 2))
+  tab = open_paused()
+  var states: List<(Text, Text, Text, List<Text?>)> = [all_of(tab)]
+  for count in 0..16 {
+    make_move(tab, edit dice, count)
+    if all_of(tab) != states[states.size - 1] { states.push(all_of(tab)) }
+  }
+
+  for state in states[..states.size - 1].reversed() {
+    tab.click("Undo")
+    expect all_of(tab) == state
+  }
+
+  expect tab.is_disabled("Undo")
+  for state in states[1..] {
+    tab.click("Redo")
+    expect all_of(tab) == state
+  }
+}
