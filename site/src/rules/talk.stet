@@ -121,6 +121,16 @@ pub fn Talk.revise(edit self, id: Int, part: Part) {
   }
 }
 
+// The new slides get new ids, so none is taken for one that it replaced.
+pub fn Talk.replace(edit self, slides: [Slide]) {
+  require slides.size <= most_slides
+  claim @entries.size == slides.size
+  claim every index, entry in @entries { identical(entry.slide, slides[index]) }
+
+  entries = List.filled_by(slides.size, index => Entry { id: @next_id + index, slide: slides[index] })
+  self = Talk { entries, next_id: @next_id + slides.size }
+}
+
 // Undoes or redoes a change that led between two talks. It's refused unless the slides are still as
 // that change left them, since it would otherwise erase what another tab has done.
 pub fn Talk.retake(edit self, from: Talk, to: Talk) -> Bool {

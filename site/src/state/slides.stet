@@ -78,6 +78,18 @@ fn edit_talk(make_change: pure fn(edit Talk, edit Int?)) -> Change {
   })
 }
 
+// Replaces the talk and shows its first slide, as one step.
+pub fn replace_all(slides: [Slide]) {
+  var change = edit_talk((talk, id) => {
+    talk.replace(slides)
+    id = talk.entries[0].id
+  })
+
+  change.before.setting = stage.setting
+  change.after.setting = slides[0].setting
+  carry_out(change)
+}
+
 pub fn show(index: Size) {
   entry = @entries[index]
   before = State { current_id: @current_id, setting: stage.setting }

@@ -3,6 +3,8 @@ import browser
 import icons { Icon }
 import page
 import extra/sortable { Sortable }
+import uploads { FileButton }
+import ../state/files
 import ../state/slides
 import ./slide_card { SlideCard }
 
@@ -11,6 +13,17 @@ pub view TalkPanel() {
     <div class="commands">
       <h2>"Talk"</h2>
       <button class="small" on.click={slides.add()}><Icon name={icons.plus}/>"Add slide"</button>
+      <button class="ghost small" disabled={slides.entries.is_empty()} on.click={files.save_talk()}>
+        <Icon name={icons.download}/>"Save talk"
+      </button>
+      <FileButton
+        class="ghost small"
+        accept=".json,application/json"
+        multiple={false}
+        on.files={for file in value { files.open_talk(file) }}
+      >
+        <Icon name={icons.folder_open}/>"Open talk"
+      </FileButton>
     </div>
     if not slides.entries.is_empty() { <Slides/> }
     if slides.is_unkept {

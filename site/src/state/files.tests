@@ -1,0 +1,123 @@
+import test_tabs { BrowserTab, css, wait }
+import ../helpers {
+  add_nudged_slide, add_slides, captions, center_of, chosen_shape, current_slide, listed_paths,
+  open_paused, type_shot,
+}
+import ../rules/bounce { Bounce, Shot }
+import ../rules/catalog { Catalog }
+import ../rules/cycle { is_same_path }
+import ../rules/sample_slides { plain_slide }
+import ../rules/scene { Scene }
+import ../rules/search { carried_over, search }
+
+with test_tabs
+
+fn saved_file(tab: BrowserTab) -> Text {
+  tab.click("Save talk")
+  (tab.downloads().last() else panic("nothing was downloaded")).text()
+}
+
+fn open_file(tab: BrowserTab, contents: [u8]) {
+  tab.add_file("talk.json", "application/json", contents)
+  tab.type(css("input[type=file]"), "talk.json")
+  wait(100ms)
+}
+
+fn bounces_from_address(tab: BrowserTab) -> List<Bounce> {
+  wait(500ms)
+  scene = Scene.read(tab.address().cut('=').1 else "") else panic("the address is damaged")
+  scene.shot.start(scene.wall()).path(scene.wall(), 2000)
+}
+
+// By then, chaos has made a pixel of an error in the last digit.
+fn ball_after_80_bounces(tab: BrowserTab) -> (Int, Int) {
+  for _ in 0..80 { tab.press_in("Guide", "n") }
+  center_of(tab, css(".first .ball"))
+}
+
+test "a file brings a caption and a chaotic shot to another browser, to the last digit" {
+  set_time_limit(120s)
+  caption = `Poncelet’s <b>"porism"</b> ~ 100% & θ`
+  home = open_paused()
+  expect home.is_disabled("Save talk")
+  home.click("Racetrack")
+  home.press_in("Handle 1, which the arrow keys move", "up")
+  type_shot(home, "55.5", "45")
+  home.click("Add slide")
+  home.type("Caption of slide 1", caption)
+  expect home.is_visible("Looks chaotic")
+
+  hall = open_paused("/", browser: "hall")
+  open_file(hall, saved_file(home))
+  expect home.downloads().size == 1 and captions(hall) == caption and current_slide(hall) == "1"
+  expect bounces_from_address(hall) == bounces_from_address(home)
+  expect ball_after_80_bounces(hall) == ball_after_80_bounces(home)
+}
+
+test "a file replaces the talk and shows its first slide, in one step" {
+  tab = open_paused()
+  add_slides(tab, ["Egg", "Pebble"])
+  file = saved_file(tab)
+  add_slides(tab, ["Circle"])
+  open_file(tab, file)
+  expect captions(tab) == "Egg Pebble" and current_slide(tab) == "1" and chosen_shape(tab) == "Egg"
+  tab.click("Undo")
+  expect captions(tab) == "Egg Pebble Circle" and current_slide(tab) == "3"
+  expect chosen_shape(tab) == "Circle"
+  open_file(tab, file)
+  tab.reload()
+  expect captions(tab) == "Egg Pebble"
+}
+
+test "a bad file gives a message, and leaves the talk and the table as they were" {
+  tab = open_paused()
+  add_slides(tab, ["Egg", "Pebble"])
+  file = saved_file(tab)
+  add_slides(tab, ["Circle"])
+  saved = tab.stored(:local, "talk")
+  dented = "0.5_0_0.7_0.7_0_1_-0.7_0.7_-1_0_-0.7_-0.7_0_-1_0.7_-0.7"
+  (contents, message) = each<(List<u8>, Str)>(
+    ([], "isn't a talk"),
+    ([0xff, 0xfe], "isn't a talk"),
+    (file.bytes[..file.size / 2], "isn't a talk"),
+    (file.replace("pebble", dented).bytes, "because of slide 2"),
+  )
+
+  open_file(tab, contents)
+  expect tab.has_text(css(".toasts"), message) and tab.stored(:local, "talk") == saved
+  expect captions(tab) == "Egg Pebble Circle" and current_slide(tab) == "3"
+  expect chosen_shape(tab) == "Circle"
+}
+
+test "a path that can't be retraced isn't chosen or drawn, and the page says so" {
+  tab = open_paused()
+  add_nudged_slide(tab)
+  expect tab.count(css(".slide .route")) == 1
+  file = saved_file(tab).replace("cushion", "plectrum")
+  open_file(tab, file)
+  expect chosen_shape(tab) == "Plectrum" and current_slide(tab) == "1"
+  expect tab.count(css(".chosen")) == 0 and tab.count(css(".slide .route")) == 0
+  expect tab.is_visible("This slide's saved path couldn't be retraced, so none is chosen.")
+  expect saved_file(tab) == file
+}
+
+test "a slide's path gets a card, though the last search of its wall missed it" {
+  set_time_limit(120s)
+
+  // Some paths are only found by following them from a wall with a little less Bend.
+  scene = Scene.read("racetrack~100~0.3~60~8") else panic("the link is damaged")
+  listed = search(Catalog(scene.wall(), 8)).cycles
+  missed = search(Catalog(Scene { ..scene, bend: 95 }.wall(), 8)).cycles
+      .flat_map(cycle => carried_over(Catalog(scene.wall(), 8), cycle).cycles)
+      .first_where(cycle => not listed.any(other => is_same_path(other.points, cycle.points)))
+    else panic("the search missed nothing")
+
+  var slide = plain_slide("")
+  slide.setting.scene = scene
+  slide.setting.path = missed.phases
+  tab = open_paused("/?scene={scene.code()}")
+  wait(100ms)
+  open_file(tab, text_of([slide]))
+  tab.click(css(".more"))
+  expect tab.count(css(".path[aria-pressed=true]")) == 1
+}
