@@ -101,5 +101,7 @@ pub fn add_slides(tab: BrowserTab, shapes: [Str]) {
 
 // The slides' captions, in their order.
 pub fn captions(tab: BrowserTab) -> Text {
-  List.filled_by(tab.count(css(".slide")), index => tab.value("Caption of slide {index + 1}")).join(" ")
+  List
+    .filled_by(tab.count(css(".slide")), index => tab.value("Caption of slide {index + 1}"))
+    .join(" ")
 }

@@ -18,6 +18,7 @@ pub type Talk { pub readonly entries: List<Entry>, next_id: Int }
 
   // Nor is one ever used again.
   claim every method { @next_id >= old @next_id }
+
 pub Talk is Json
 
 pub fn Talk.new() -> Talk { Talk { entries: [], next_id: 1 } }
@@ -127,7 +128,8 @@ pub fn Talk.replace(edit self, slides: [Slide]) {
   claim @entries.size == slides.size
   claim every index, entry in @entries { identical(entry.slide, slides[index]) }
 
-  entries = List.filled_by(slides.size, index => Entry { id: @next_id + index, slide: slides[index] })
+  entries =
+    List.filled_by(slides.size, index => Entry { id: @next_id + index, slide: slides[index] })
   self = Talk { entries, next_id: @next_id + slides.size }
 }
 

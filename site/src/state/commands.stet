@@ -4,6 +4,7 @@ import ../rules/bending { is_ellipse }
 import ./drag
 import ./history
 import ./play
+import ./presenting
 import ./setup
 import ./slides
 
@@ -28,7 +29,7 @@ const on_table: List<Command<Action>> = [
   Command { id: Action.dissolve, label: "Go from order to chaos", keys: "o" },
   Command { id: Action.undo, label: "Undo a change", keys: "mod+z" },
   Command { id: Action.redo, label: "Redo a change", keys: "mod+shift+z" },
-  Command { id: Action.cancel, label: "Give up a drag", keys: "escape" },
+  Command { id: Action.cancel, label: "Give up a drag, or stop presenting", keys: "escape" },
   Command { id: Action.help, label: "Show this guide", keys: "?" },
 ]
 
@@ -63,7 +64,7 @@ fn run(action: Action) {
     :dissolve => if not is_ellipse(setup.design) { setup.toggle_dissolve() }
     :undo => history.go_back()
     :redo => history.go_forward()
-    :cancel => drag.cancel()
+    :cancel => if drag.grip is none { presenting.leave() } else { drag.cancel() }
     :help => show_guide(true)
     :next_slide => slides.turn(1)
     :previous_slide => slides.turn(-1)

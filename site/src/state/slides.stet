@@ -54,12 +54,10 @@ pub fn update(id: Int) { carry_out(revise(id, :setting(stage.setting))) }
 pub fn set_layout(id: Int, layout: Layout) { carry_out(revise(id, :layout(layout))) }
 
 pub fn set_caption(id: Int, text: Str) {
-  caption = Caption.of(text) else {
-    return toasts.show(
-      "A caption can't have more than {longest_caption} characters.",
-      kind: :warning,
-    )
-  }
+  caption = Caption.of(text) else return toasts.show(
+    "A caption can't have more than {longest_caption} characters.",
+    kind: :warning,
+  )
 
   history.record_typing(id, revise(id, :caption(caption)))
 }

@@ -118,7 +118,7 @@ view Account(cycle: Cycle) {
 }
 
 // It has as many places as it takes to show which side of 2 or -2 it's on.
-fn trace_in_digits(trace: F64) -> Text {
+pub fn trace_in_digits(trace: F64) -> Text {
   var places = 4
   if Stability.of_trace(trace) != :neutral {
     while trace.abs().to_fixed(places) == 2.0.to_fixed(places) { places += 1 }

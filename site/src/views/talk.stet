@@ -2,9 +2,10 @@
 import browser
 import icons { Icon }
 import page
-import extra/sortable { Sortable }
 import uploads { FileButton }
+import extra/sortable { Sortable }
 import ../state/files
+import ../state/presenting
 import ../state/slides
 import ./slide_card { SlideCard }
 
@@ -13,6 +14,14 @@ pub view TalkPanel() {
     <div class="commands">
       <h2>"Talk"</h2>
       <button class="small" on.click={slides.add()}><Icon name={icons.plus}/>"Add slide"</button>
+      <button
+        id="present"
+        class="small"
+        disabled={slides.entries.is_empty()}
+        on.click={presenting.start()}
+      >
+        <Icon name={icons.presentation}/>"Present"
+      </button>
       <button class="ghost small" disabled={slides.entries.is_empty()} on.click={files.save_talk()}>
         <Icon name={icons.download}/>"Save talk"
       </button>
