@@ -6,9 +6,11 @@ import ../helpers {
 import ../rules/bounce { Bounce, Shot }
 import ../rules/catalog { Catalog }
 import ../rules/cycle { is_same_path }
+import ../rules/hard_walls { awkward_links, scene_of }
 import ../rules/sample_slides { plain_slide }
 import ../rules/scene { Scene }
 import ../rules/search { carried_over, search }
+import ../rules/slide { Slide }
 
 with test_tabs
 
@@ -105,7 +107,7 @@ test "a slide's path gets a card, though the last search of its wall missed it" 
   set_time_limit(120s)
 
   // Some paths are only found by following them from a wall with a little less Bend.
-  scene = Scene.read("racetrack~100~0.3~60~8") else panic("the link is damaged")
+  scene = scene_of("racetrack~100~0.3~60~8")
   listed = search(Catalog(scene.wall(), 8)).cycles
   missed = search(Catalog(Scene { ..scene, bend: 95 }.wall(), 8)).cycles
       .flat_map(cycle => carried_over(Catalog(scene.wall(), 8), cycle).cycles)
@@ -120,4 +122,36 @@ test "a slide's path gets a card, though the last search of its wall missed it" 
   open_file(tab, text_of([slide]))
   tab.click(css(".more"))
   expect tab.count(css(".path[aria-pressed=true]")) == 1
+}
+
+// Its walls are the slowest to check, and each has a path of the most bounces to retrace.
+fn largest_talk() -> Text {
+  var slides = List<Slide>()
+  for link in awkward_links {
+    var slide = plain_slide("θ".repeat(99))
+    slide.setting.scene = Scene { ..scene_of(link), bend: 90, period: 12 }
+    for cycle in search(Catalog(slide.setting.scene.wall(), 12)).cycles[..10] {
+      slide.setting.path = cycle.phases
+      slides.push(slide)
+    }
+  }
+
+  text_of(slides)
+}
+
+test "the largest talk can be opened, changed, reloaded and presented" {
+  set_time_limit(120s)
+  tab = open_paused()
+  open_file(tab, largest_talk())
+  expect tab.count(css(".slide .route")) == 40
+  tab.press_in("Caption of slide 2", "x")
+  tab.click("Move slide 1 later")
+  expect tab.value("Caption of slide 1").has('x')
+  tab.click("Undo")
+  expect current_slide(tab) == "1"
+  tab.reload()
+  tab.click("Present")
+  expect tab.is_visible("1 / 40")
+  tab.press("pagedown")
+  expect tab.is_visible("2 / 40") and tab.has_text(css(".facts"), "/12")
 }
