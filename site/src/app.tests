@@ -1,5 +1,5 @@
 import test_tabs { css, open_tab, role, wait }
-import ./helpers { drag, handle_at }
+import ./helpers { add_slides, drag, handle_at }
 
 test "the page has its title" with test_tabs {
   tab = open_tab("/")
@@ -49,6 +49,12 @@ test "the guide opens and closes" with test_tabs {
   expect not tab.is_visible("Things to try")
 }
 
+test "the guide explains talks, and lists their keys" with test_tabs {
+  tab = open_tab("/")
+  tab.click("Guide")
+  expect tab.is_visible("Talks") and tab.is_visible("Show the next slide")
+}
+
 test "the keyboard brings up the twin's tip, as the mouse does" with test_tabs {
   tab = open_tab("/")
   tab.focus("Preview")
@@ -81,5 +87,14 @@ test "nothing breaks under random use" with test_tabs {
   set_time_limit(120s)
   tab = open_tab("/")
   tab.set_frame_rate(4)
+  tab.run_random_steps(40)
+}
+
+test "nothing breaks under random use of a talk" with test_tabs {
+  set_time_limit(120s)
+  tab = open_tab("/")
+  tab.set_frame_rate(4)
+  add_slides(tab, ["Egg", "Circle", "Pebble"])
+  tab.click(each("Show slide 1", "Present"))
   tab.run_random_steps(40)
 }

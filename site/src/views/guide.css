@@ -3,6 +3,7 @@ header { display: flex; align-items: center; justify-content: space-between; gap
 h2 { margin: 0; font-family: var(--font-heading); font-size: 1.5rem; font-weight: 500 }
 h3 { margin: 16px 0 4px; color: var(--ball); font-size: 1rem }
 p, ul { margin: 0; line-height: 1.55 }
+p + p { margin-top: 6px }
 .text :global(dl.shortcuts > *) { padding-block: 2px }
 .text { display: grid; grid-template-columns: 3fr 2fr; gap: 0 36px; margin: 0 }
 

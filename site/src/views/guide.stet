@@ -9,7 +9,7 @@ pub view Guide(on.close) {
       <button class="small" on.click={on.close()}>"Close"</button>
     </header>
     <div class="text">
-      <section><Ideas/></section>
+      <section><Ideas/><Talks/></section>
       <section>
         <h3>"Things to try"</h3>
         <Experiments/>
@@ -41,6 +41,21 @@ view Ideas() {
     "runs. It's stable if the trace of its lap's derivative is between −2 and 2, unstable outside "
     "that, and neutral on the borderline or where rounding can't tell. The search may miss some "
     "paths, mostly long ones."
+  </p>
+}
+
+view Talks() {
+  <h3>"Talks"</h3>
+  <p>
+    "Add slide saves the table, the shot, the chosen path and the view of the chart, for up to 40 "
+    "slides. Choose one to bring it all back, or go through them with Page Down and Page Up, or a "
+    "clicker. A slide is marked “changed” while the page differs from it. Choose it again to go "
+    "back, or press Update to keep the change. Present fills the window with each slide's caption "
+    "and its table, chart or both, and Escape leaves."
+  </p>
+  <p>
+    "This browser keeps the talk. To take it to another computer, use Save talk here and Open talk "
+    "there, which replaces the talk that was there. Undo takes back any change to it."
   </p>
 }
 
