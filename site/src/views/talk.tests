@@ -172,7 +172,7 @@ test "the clicker works from any field, and leaves the field alone past the ends
   tab = open_paused()
   add_bends(tab)
   tab.click("Show slide 1")
-  for field in ["Bend", "Start angle", "Speed"] {
+  for field in ["Bend", "Start angle", "Caption of slide 2", "Layout of slide 2"] {
     for index, key in ["pageup", "pagedown", "pagedown", "pagedown", "pageup", "pageup"] {
       tab.press_in(field, key)
       expect current_slide(tab) == ["1", "2", "3", "3", "2", "1"][index]
