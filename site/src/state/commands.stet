@@ -46,6 +46,8 @@ pub var shows_guide = false
 pub fn show_guide(is_shown: Bool) { @shows_guide = is_shown }
 
 pub fn press(key: KeyEvent) {
+  // An Escape that gave up a drag mustn't go on to end the presentation.
+  if key.repeat and key.key == "Escape" { return }
   if @listener.press(key, on_table) is some(action) { return run(action) }
 
   // A clicker has to work wherever the focus was left. Without a talk, its keys scroll the page.

@@ -92,14 +92,16 @@ test "the chosen path's figures follow Bend, and the keys still work" {
   expect current_slide(tab) == "1 changed"
 }
 
-test "during a drag, Escape only gives up the drag" {
+test "during a drag, Escape only gives up the drag, even if it's held" {
   tab = open_paused()
   for label in ["Circle", "Add slide", "Present"] { tab.click(label) }
   tab.point_at(css("#table"), 590.0, 260.0)
   tab.pointer_down()
   tab.point_at(css("#table"), 620.0, 260.0)
   expect handle_at(tab, 1) == (620, 260)
-  tab.press("escape")
+  tab.key_down("escape")
+  tab.key_repeat("escape")
+  tab.key_up("escape")
   tab.pointer_up()
   expect handle_at(tab, 1) == (590, 260) and tab.is_visible("1 / 1")
   tab.press("escape")
