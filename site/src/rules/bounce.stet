@@ -55,6 +55,11 @@ pub fn Bounce.leaving(wall: Wall, phase: F64, angle: F64) -> Bounce {
   Bounce { phase, point: spot.point, tangent, heading, curvature: spot.curvature() }
 }
 
+// The ball as it leaves this phase of the wall, the way that `line` points.
+pub fn Bounce.heading_along(wall: Wall, phase: F64, line: Vector) -> Bounce {
+  Bounce.leaving(wall, phase, wall.curve.at(phase).velocity.angle_to(line))
+}
+
 pub fn Shot.start(self, wall: Wall) -> Bounce {
   Bounce.leaving(wall, wall.phase_at(@position), @degrees.to_radians())
 }
