@@ -58,6 +58,8 @@ pub fn center_of(tab: BrowserTab, target: Str) -> (Int, Int) {
   (number_in(x).round().to_int_clamped(), number_in(y).round().to_int_clamped())
 }
 
+pub fn ball_at(tab: BrowserTab) -> (Int, Int) { center_of(tab, css(".first .ball")) }
+
 // Opens the page with its ball paused, which makes waits quick.
 pub fn open_paused(address: Str = "/", browser: Str = "tab") -> BrowserTab {
   tab = open_tab(address, browser)

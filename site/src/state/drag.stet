@@ -21,6 +21,7 @@ var hold: Hold? = none
 pub var outcome = Outcome.bent
 
 pub live grip = @hold?.grip
+pub live holds_handle = @grip is some(:ball | :arrow | :wall(_))
 
 // Takes hold of the nearest handle that's within `reach`. A press anywhere else aims the shot.
 pub fn press_table(pointer: Int, point: Vector, reach: F64) {

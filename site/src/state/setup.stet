@@ -11,6 +11,9 @@ const dissolve_step = 120ms
 
 pub var scene = Scene.read(router.query("scene") else "") else Scene.opening()
 
+// How often the scene has been replaced, as by Undo or a ready-made table. Bending doesn't count.
+pub var replacements = 0
+
 pub live design = @scene.design
 pub live bend = @scene.bend
 pub live shot = @scene.shot
@@ -20,11 +23,12 @@ pub live wall = eased(@design, @bend)
 pub fn restore(scene: Scene) {
   dissolve.stop()
   @scene = scene
+  @replacements += 1
 }
 
 pub fn choose(wall: Wall) {
   history.end_step()
-  reshape(wall)
+  restore(Scene { ..@scene, design: wall, bend: 100 })
 }
 
 pub fn reshape(wall: Wall) {

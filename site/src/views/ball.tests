@@ -1,5 +1,5 @@
 import test_tabs { BrowserTab, css, open_blank_tab, open_tab, wait }
-import ../helpers { center_of, color_in, corners_of, number_in, open_circle, type_shot }
+import ../helpers { ball_at, center_of, color_in, corners_of, number_in, open_circle, type_shot }
 import ../rules/bounce { Shot }
 import ../rules/hard_walls { awkward_links }
 import ../rules/shapes { Shape }
@@ -7,8 +7,6 @@ import ../rules/stability { Sensitivity }
 import ../rules/vector { Vector }
 
 with test_tabs
-
-fn ball_at(tab: BrowserTab) -> (Int, Int) { center_of(tab, css(".first .ball")) }
 
 test "the ball runs at its speed, pauses, and can be shot again" {
   // Each crossing of the circle is 2 long, and the normal pace is 3.5.
