@@ -1,5 +1,8 @@
 import test_tabs { BrowserTab, becomes_true, css, open_tab, wait }
-import ../helpers { ball_at, center_of, color_in, corners_of, number_in, open_circle }
+import ../helpers {
+  ball_at, center_of, choose_path, color_in, corners_of, drag, handle_at, open_circle, open_paused,
+  type_shot,
+}
 import ../rules/vector { Vector }
 
 with test_tabs
@@ -125,7 +128,7 @@ test "choosing a slide shoots the ball at once, and no second restart follows" {
   expect count_of(tab) >= 7
 }
 
-// Whether the table's trail passes through the ball, and whether the chart has its latest bounce.
+// Whether the table's trail is under the ball's tail, and whether the chart has its latest bounce.
 fn marks_of_ball(tab: BrowserTab) -> (Bool, Bool) {
   tail = corners_of(tab, ".tail:nth-of-type(6)")
   (x, y) = center_of(tab, css("#chart .latest"))
@@ -148,4 +151,146 @@ test "in a presentation, the ball has its tail but no trail until it's shot agai
   expect marks_of_ball(tab) == (false, false)
   wait_for_bounce(tab, 2)
   expect marks_of_ball(tab) == (true, true)
+}
+
+// In this circle the ball bounces every 0.2 seconds, so a restart soon shows in the count.
+fn open_brisk() -> BrowserTab {
+  tab = open_tab("/?scene=circle~100~0.3~20~3")
+  tab.set_frame_rate(10)
+  wait(1s)
+  tab
+}
+
+fn tap_handle(tab: BrowserTab, key: Str) {
+  tab.press_in("Handle 3, which the arrow keys move", key)
+}
+
+test "each arrow key puts off the restart for another second" {
+  tab = open_brisk()
+  for key in ["up", "up", "shift+up"] {
+    before = count_of(tab)
+    tap_handle(tab, key)
+    expect count_of(tab) == before
+    watch_count(tab, 9)
+    expect count_of(tab) > before
+  }
+
+  wait(150ms)
+  expect count_of(tab) == 0
+}
+
+type Reset = aim | choose_table | choose_path | undo | shoot_again | twin | preview
+
+test "whatever else shoots the ball does so at once, and just once" {
+  set_time_limit(120s)
+  tab = open_brisk()
+  tap_handle(tab, "up")
+  watch_count(tab, 5)
+  expect count_of(tab) >= 5
+  match each(Reset.all) {
+    :aim => type_shot(tab, "30", "21")
+    :choose_table => tab.click("Egg")
+    :choose_path => choose_path(tab, 1)
+    :undo => tab.click("Undo")
+    :shoot_again => tab.click("Shoot again")
+    :twin => tab.click("Twin")
+    :preview => tab.type("Preview", "10")
+  }
+
+  expect count_of(tab) == 0
+  wait(400ms)
+  tab.click("Next bounce")
+  watch_count(tab, 12)
+  expect count_of(tab) > 0
+}
+
+test "choosing the table that's in play only shoots a ball that's adrift" {
+  tab = open_tab("/?scene=egg~100~0.3~20~3")
+  wait(1s)
+  tab.click("Egg")
+  for percent in ["90", "100"] { tab.type("Bend", percent) }
+  expect count_of(tab) >= 3
+  tab.click("Egg")
+  expect count_of(tab) == 0
+}
+
+test "starting Order to chaos shoots the ball at once, and holding it does a second later" {
+  tab = open_tab("/?scene=egg~{each(0, 100)}~0.3~20~3")
+  tab.set_frame_rate(10)
+  wait(1s)
+  tab.click("Order to chaos")
+  expect count_of(tab) == 0
+  watch_count(tab, 15)
+  tab.click("Hold it there")
+  watch_count(tab, 9)
+  expect count_of(tab) >= 8
+  wait(150ms)
+  expect count_of(tab) == 0
+}
+
+test "giving up a drag shoots the ball at once, and just once" {
+  tab = open_brisk()
+  tab.point_at(css("#table"), 590.0, 260.0)
+  tab.pointer_down()
+  tab.point_at(css("#table"), 600.0, 260.0)
+  expect count_of(tab) >= 4
+  tab.press("escape")
+  expect count_of(tab) == 0
+  tab.pointer_up()
+  watch_count(tab, 15)
+}
+
+test "a gold handle that's held puts off the restart too" {
+  tab = open_brisk()
+  tap_handle(tab, "up")
+  (x, y) = center_of(tab, css(".cue .tip"))
+  tab.point_at(css("#table"), F64(x), F64(y))
+  tab.pointer_down()
+  watch_count(tab, 15)
+  tab.pointer_up()
+  wait(1050ms)
+  expect count_of(tab) == 0
+}
+
+test "a ball that's paused adrift has angles only for a bounce on this wall, and is shot again" {
+  tab = open_brisk()
+  tap_handle(tab, "up")
+  tab.click("Pause")
+  expect count_of(tab) >= 4 and tab.count(css(".angles, .wedge")) == 0
+  tab.click("Next bounce")
+  expect tab.count(css(".angles, .wedge")) == 3
+  wait(1s)
+  expect count_of(tab) == 0
+}
+
+test "the preview follows the wall while the ball is adrift" {
+  // With none of its bends, the plectrum is a circle, and this shot draws a square in it.
+  tab = open_tab("/?scene=plectrum~100~0~45~3")
+  tab.type("Preview", "10")
+  tab.type("Speed", "Fast")
+  wait(1s)
+  tab.type("Bend", "0")
+  expect count_of(tab) > 10 and tab.is_visible("Orderly")
+  expect color_in(tab, "#trail", 494.0, 156.0).a > 0
+  expect color_in(tab, "#shot-dots", 238.5, 351.5).a == 255
+}
+
+test "once it's shot again, a chaotic ball makes just the bounces that the link gives" {
+  set_time_limit(120s)
+  tab = open_tab("/?scene=racetrack~100~0.1~70~3")
+  tab.set_frame_rate(10)
+  tab.press("o")
+  wait(1500ms)
+  tab.type("Bend", "93")
+  (x, y) = handle_at(tab, 1)
+  drag(tab, "#table", (F64(x), F64(y)), (F64(x) - 7.0, F64(y) + 3.0))
+  wait(300ms)
+  tap_handle(tab, "up")
+  tab.type("Bend", "97")
+  wait(1050ms)
+  expect count_of(tab) == 0 and tab.is_visible("Looks chaotic")
+
+  // By the end, a difference in the last digit would have grown to whole degrees.
+  angles = angles_of_steps(tab, 100)
+  expect angles == angles_of_steps(open_paused(tab.address(), "other"), 100)
 }

@@ -36,11 +36,14 @@ fn is_on_cloth(outline: [Vector], point: Vector) -> Bool {
 }
 
 test "both balls and their tails are drawn inside the wall that's drawn" {
+  set_time_limit(120s)
   tab = open_tab("/?scene={each(awkward_links)}")
+  is_bending = each(false, true)
   tab.click("Twin")
-  outline = corners_of(tab, "#table .wall")
-  for _ in 0..20 {
+  for step in 0..20 {
     wait(50ms)
+    if is_bending { tab.type("Bend", "{step * 37 % 100}") }
+    outline = corners_of(tab, "#table .wall")
     for ball in [".first", ".twin"] {
       (x, y) = center_of(tab, css("#table {ball} .ball"))
       tail = corners_of(tab, "#table {ball} .tail:nth-of-type(6)")
