@@ -18,6 +18,11 @@ text.angle { text-anchor: end }
 .orderly::before { background: linear-gradient(90deg, #67e9a8, #8867e9) }
 .chaotic::before { background: var(--chaos) }
 
+/* Any larger, and an angle of three digits would reach its axis's name. */
+@container (width < 460px) {
+  text { font-size: 17px }
+}
+
 @container (width < 560px) {
   .legend { order: 1; flex-basis: 100% }
   .zoom { margin-left: auto }

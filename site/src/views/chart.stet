@@ -3,6 +3,7 @@ import extra/zoomable/buttons { Buttons }
 import ../rules/flight { Flight }
 import ../rules/frame { closest_zoom }
 import ../rules/portrait { chart_point, point_of_shot, test_shots }
+import ../rules/ticks { ticks_in }
 import ../rules/vector { Vector }
 import ../state/chart
 import ../state/closed
@@ -56,16 +57,18 @@ view Axes() {
   bottom = plot.top + plot.height
 
   <rect class="paper" x={plot.left} y={plot.top} width={plot.width} height={plot.height}/>
-  for step in 0..=4 {
-    shares = Vector { x: F64(step), y: F64(step) } / 4.0
-    (at, point) = (plot.place_of_shares(shares), chart.frame.point_at(shares))
-    places = if chart.frame.zoom > 2.0 { 1 } else { 0 }
-    <path class="tick" d="M {at.x} {bottom} v 6 M {plot.left} {at.y} h -6"/>
-    <text class="position" x={at.x} y={bottom + 18.0}>"{(point.x * 100.0).to_fixed(places)}%"</text>
-    <text class="angle" x={plot.left - 10.0} y={at.y}>"{(point.y * 180.0).to_fixed(places)}°"</text>
+  for tick in ticks_in(chart.frame, :position) {
+    x = plot.place_of_shares(Vector { x: tick.share }).x
+    <path class="tick" d="M {x} {bottom} v 6"/>
+    <text class="position" x={x} y={bottom + 18.0}>"{tick.number}%"</text>
+  }
+  for tick in ticks_in(chart.frame, :angle) {
+    y = plot.place_of_shares(Vector { y: tick.share }).y
+    <path class="tick" d="M {plot.left} {y} h -6"/>
+    <text class="angle" x={plot.left - 8.0} y={y}>"{tick.number}°"</text>
   }
   <text x={plot.left + plot.width / 2.0} y={bottom + 41.0}>"position along the wall"</text>
-  <text transform="translate(11 {plot.top + plot.height / 2.0}) rotate(-90)">
+  <text transform="translate(10 {plot.top + plot.height / 2.0}) rotate(-90)">
     "angle to the wall"
   </text>
 }

@@ -1,5 +1,5 @@
-import test_tabs { css, open_tab, wait }
-import ../helpers { center_of, color_in, drag, shot_of }
+import test_tabs { BrowserTab, css, open_tab, wait }
+import ../helpers { center_of, choose_path, color_in, drag, number_in, open_paused, shot_of }
 
 with test_tabs
 
@@ -27,14 +27,54 @@ test "zooming in centers on the shot, and the axes, the dots and a press all fol
   tab = open_tab("/?scene=circle~100~0.3~60~3")
   tab.click("Zoom in")
   tab.click("Zoom in")
-  expect tab.texts(css(".position")) == ["17.5%", "23.8%", "30.0%", "36.3%", "42.5%"]
-  expect tab.texts(css(".angle")) == ["37.5°", "48.8°", "60.0°", "71.3°", "82.5°"]
+  expect tab.texts(css(".position")) == ["20%", "25%", "30%", "35%", "40%"]
+  expect tab.texts(css(".angle")) == ["40°", "50°", "60°", "70°", "80°"]
   expect center_of(tab, css("#chart .start")) == (411, 239)
   expect color_in(tab, "#shot-dots", 411.0, 239.0).a == 255
   drag(tab, "#chart", (135.0, 139.0), (135.0, 139.0))
   expect shot_of(tab) == (20.0, 70.0)
   for _ in 0..2 { tab.click("Zoom out") }
   expect tab.texts(css(".angle")) == ["0°", "45°", "90°", "135°", "180°"]
+}
+
+fn expect_ticks_to_be_clear(tab: BrowserTab) {
+  whole = tab.bounding_box(css("#chart"))
+  names = ["angle to the wall", "position along the wall"].map(
+    name => tab.bounding_box(css("text", text: name))
+  )
+  for label in tab.bounding_boxes(css(".position, .angle")) {
+    expect not names.any(name => name.overlaps(label))
+    expect whole.x <= label.x and label.x + label.width <= whole.x + whole.width
+    expect whole.y <= label.y and label.y + label.height <= whole.y + whole.height
+  }
+}
+
+test "a zoomed chart's ticks are round, in their true places, and clear of the names on a phone" {
+  tab = open_paused()
+  choose_path(tab, 1)
+  for label in ["Nudge by 1°", "Zoom in", "Zoom in"] { tab.click(label) }
+  expect tab.texts(css(".position")) == ["0%", "5%", "10%", "15%", "20%", "25%"]
+  expect tab.texts(css(".angle")) == ["30°", "40°", "50°", "60°"]
+
+  // The chart shows 0% to 25% across its 690 units, and 23.5° to 68.5° up its 450.
+  expect number_in(tab.attribute(css(".position", text: "20%"), "x") else "").is_near(618.0, 0.01)
+  expect number_in(tab.attribute(css(".angle", text: "60°"), "y") else "").is_near(99.0, 0.01)
+  tab.resize(390, 800)
+  expect_ticks_to_be_clear(tab)
+  tab.click("Show all")
+  expect tab.texts(css(".position")) == ["0%", "25%", "50%", "75%", "100%"]
+  expect tab.texts(css(".angle")) == ["0°", "45°", "90°", "135°", "180°"]
+  expect_ticks_to_be_clear(tab)
+}
+
+test "an angle of three digits is clear of its axis's name, in any window" {
+  tab = open_paused("/?scene=circle~100~1~160~3")
+  for _ in 0..3 { tab.click("Zoom in") }
+  expect tab.texts(css(".angle")) == ["150°", "155°", "160°", "165°", "170°"]
+  for width in [320, 390, 480, 500, 900, 1280] {
+    tab.resize(width, 800)
+    expect_ticks_to_be_clear(tab)
+  }
 }
 
 test "a test shot's dots are cool in an ellipse, and warm where there's chaos" {
