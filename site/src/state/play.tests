@@ -294,3 +294,22 @@ test "once it's shot again, a chaotic ball makes just the bounces that the link 
   angles = angles_of_steps(tab, 100)
   expect angles == angles_of_steps(open_paused(tab.address(), "other"), 100)
 }
+
+test "both balls run on at the most bounces that a shot and a speed can give" {
+  set_time_limit(120s)
+  tab = open_tab("/?scene=racetrack~100~0.1~1~12")
+  tab.set_frame_rate(10)
+  tab.type("Speed", "Blur")
+  tab.type("Preview", "2,000")
+  tab.click("Twin")
+  tab.press("o")
+  watch_count(tab, 15)
+  for percent in ["100", "0", "100"] {
+    tab.type("Bend", percent)
+    before = count_of(tab)
+    watch_count(tab, 2)
+    expect count_of(tab) > before
+  }
+
+  expect count_of(tab) > 10_000
+}
