@@ -55,6 +55,12 @@ test "the guide explains talks, and lists their keys" with test_tabs {
   expect tab.is_visible("Talks") and tab.is_visible("Show the next slide")
 }
 
+test "the guide says why the ball is shot again after bending" with test_tabs {
+  tab = open_tab("/")
+  tab.click("Guide")
+  expect tab.has_text(css(".guide"), "While the wall bends, the ball runs on")
+}
+
 test "the keyboard brings up the twin's tip, as the mouse does" with test_tabs {
   tab = open_tab("/")
   tab.focus("Preview")

@@ -27,6 +27,10 @@ view Ideas() {
     "handle to bend the wall. It can't be dented, so if you go far, the whole table stretches. "
     "With Shift held it only stretches, and an ellipse stays an ellipse."
   </p>
+  <p>
+    "While the wall bends, the ball runs on and leaves no trail. Once the wall has rested for a "
+    "second, the ball is shot again, so that it's back on the drawn path."
+  </p>
   <h3>"The chart"</h3>
   <p>
     "Each bounce is a dot: how far round the wall it was, and at what angle the ball left. Under "
