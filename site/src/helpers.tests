@@ -107,3 +107,28 @@ pub fn captions(tab: BrowserTab) -> Text {
     .filled_by(tab.count(css(".slide")), index => tab.value("Caption of slide {index + 1}"))
     .join(" ")
 }
+
+// Opens a ready-made table, chooses one of its closed paths and lets the page rest.
+pub fn open_with_path(shape: Str, period: Int, place: Int) -> BrowserTab {
+  tab = open_paused("/?scene={shape}~100~0.555~45~{period}")
+  choose_path(tab, place)
+  wait(1s)
+  tab
+}
+
+// The pressed card and the trace, once the search is over. It's "" if no path is chosen.
+pub fn chosen_path(tab: BrowserTab) -> Text {
+  wait(100ms)
+  (tab.texts(css(".path[aria-pressed=true]")) + tab.texts(css("dl div:nth-of-type(2) dd")))
+    .join(", ")
+}
+
+pub const eggs_path = "Stable length 6.855, 1.5789"
+
+pub fn says_lost(tab: BrowserTab) -> Bool {
+  tab.texts(css(".loss")) == ["The path was lost, so none is chosen."]
+}
+
+pub fn press_on_handle(tab: BrowserTab, number: Int, key: Str) {
+  tab.press_in("Handle {number}, which the arrow keys move", key)
+}

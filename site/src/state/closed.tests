@@ -1,0 +1,73 @@
+import test_tabs { BrowserTab, css }
+import ../helpers {
+  choose_path, chosen_path, corners_of, eggs_path, listed_paths, open_paused, open_with_path,
+  press_on_handle, says_lost,
+}
+import ../rules/vector { Vector }
+
+with test_tabs
+
+fn route(tab: BrowserTab) -> List<(F64, F64)> {
+  corners_of(tab, "#table .route").map(corner => (corner.x, corner.y)).sorted()
+}
+
+test "the chosen path follows a handle's step, and follows it back" {
+  tab = open_with_path("egg", 4, 1)
+  first = route(tab)
+  expect chosen_path(tab) == eggs_path
+  press_on_handle(tab, 1, "left")
+  expect chosen_path(tab) == "Stable length 6.828, 1.3163" and not says_lost(tab)
+  press_on_handle(tab, 1, "right")
+  expect chosen_path(tab) == eggs_path and route(tab) == first
+}
+
+test "Bend takes the chosen path to one place, at once or 1% at a time" {
+  set_time_limit(120s)
+  (period, place, bend, expected) =
+    each((4, 1, 50, "Stable length 6.840, 1.9371"), (7, 3, 52, "Stable length 13.280, 1.3875"))
+
+  tab = open_with_path("egg", period, place)
+  for percent in reverse bend..each(bend + 1, 100) { tab.type("Bend", "{percent}") }
+  expect chosen_path(tab) == expected
+}
+
+test "a path that ceases to exist isn't replaced, and the page says so until another is chosen" {
+  tab = open_with_path("egg", 4, 1)
+  press_on_handle(tab, 3, "down")
+  expect listed_paths(tab) == ["Stable length 6.837", "Unstable length 6.861"]
+  expect chosen_path(tab) == "" and tab.count(css(".chosen")) == 0 and says_lost(tab)
+  press_on_handle(tab, 3, "down")
+  expect says_lost(tab)
+  choose_path(tab, 1)
+  expect not says_lost(tab)
+}
+
+test "a presentation says that the path was lost, whatever its layout" {
+  tab = open_with_path("pebble", 4, 2)
+  tab.click("Add slide")
+  tab.type("Layout of slide 1", each("Table", "Chart", "Both"))
+  tab.click("Present")
+  tab.type("Bend", "67")
+  expect tab.has_text(css(".facts"), "rotation 1/4") and not says_lost(tab)
+  tab.type("Bend", "66")
+  expect not tab.has_text(css(".facts"), "rotation") and says_lost(tab)
+}
+
+test "another table or number of bounces simply leaves none chosen" {
+  tab = open_with_path("ellipse", 2, 1)
+  for label in ["Ellipse", "2 bounces"] { tab.click(label) }
+  expect chosen_path(tab) == "Stable length 4.000, -1.9506"
+  tab.click(each("Egg", "3 bounces"))
+  expect chosen_path(tab) == "" and not says_lost(tab)
+}
+
+test "a card that's pressed during a search is followed from a bent wall, but not another table" {
+  tab = open_paused("/?scene=egg~100~0.555~45~4")
+  for expected in ["Stable length 6.828, 1.3163", ""] {
+    _ = listed_paths(tab)
+    if expected == "" { tab.click("Pebble") } else { press_on_handle(tab, 1, "left") }
+    expect tab.attribute(css(".gallery"), "aria-busy") == "true"
+    tab.click(css(".cards li:nth-of-type(1) .path"))
+    expect chosen_path(tab) == expected and not says_lost(tab)
+  }
+}
