@@ -84,7 +84,7 @@ fn as_far_as_possible(wall: Wall, goal: Handles) -> Wall {
   Wall.through(between(wall.handles, goal, reached)) else wall
 }
 
-fn between(from: Handles, to: Handles, share: F64) -> Handles {
+pub fn between(from: Handles, to: Handles, share: F64) -> Handles {
   var handles = from
   for index in 0..handle_count { handles[index] += (to[index] - from[index]) * share }
   handles

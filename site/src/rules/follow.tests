@@ -1,0 +1,120 @@
+import math { tau }
+import random
+import ./bending { between, eased, pull }
+import ./catalog { Catalog }
+import ./curve { Curve, Handles }
+import ./cycle { Cycle, is_repeat, is_same_path }
+import ./hard_walls { Tug, mangled }
+import ./matrix { Matrix }
+import ./search { carried_over, search }
+import ./shapes { Shape }
+import ./vector { Vector }
+import ./wall { Wall }
+
+// The model moves the wall in this many equal parts, and mends the path's angles after each. It
+// shares only the curve and the solving of equations with the code that it checks.
+const parts = 1500
+
+// Parts of that size can't tell a path that's moving fast from one that has jumped.
+type Fate = carries_on(List<Vector>) | ceases | unclear
+
+fn fate_of(cycle: Cycle, curves: [Curve]) -> Fate {
+  var phases = copy cycle.phases
+  var is_clear = true
+  for curve in curves {
+    next = mended(curve, phases) else return :ceases
+    for index, phase in next {
+      if (phase - phases[index]).abs() > 0.1 { return :ceases }
+      if (phase - phases[index]).abs() > 0.015 { is_clear = false }
+    }
+
+    phases = next
+  }
+
+  points = phases.map(phase => curves[curves.size - 1].at(phase).point)
+  if is_repeat(points) { :ceases } else if is_clear { :carries_on(points) } else { :unclear }
+}
+
+fn mended(curve: Curve, guess: [F64]) -> List<F64>? {
+  var phases: List<F64> = guess
+  for _ in 0..30 {
+    errors = angle_errors(curve, phases)
+    if errors.all(error => error.abs() < 1e-11) { return phases }
+    var by_phase = Matrix(phases.size)
+    for column in 0..phases.size {
+      var moved = copy phases
+      moved[column] += 1e-7
+      for row, error in angle_errors(curve, moved) {
+        by_phase.add(row, column, (error - errors[row]) / 1e-7)
+      }
+    }
+
+    for index, step in try by_phase.solve(errors) { phases[index] -= step.clamp(-0.02, 0.02) }
+  }
+
+  none
+}
+
+// At each corner, the angle at which the ball arrives, less the angle at which it leaves.
+fn angle_errors(curve: Curve, phases: [F64]) -> List<F64> {
+  spots = phases.map(phase => curve.at(phase))
+  List.filled_by(spots.size, index => {
+    (spot, size) = (spots[index], spots.size)
+    (spot.point - spots[(index + size - 1) % size].point).angle_to(spot.velocity)
+      - spot.velocity.angle_to(spots[(index + 1) % size].point - spot.point)
+  })
+}
+
+fn slowly(handles_at: fn(F64) -> Handles) -> List<Curve> {
+  List.filled_by(parts, part => Curve.through(handles_at(F64(part + 1) / F64(parts))))
+}
+
+// Compares a few of a wall's paths with the model, and gives how many of them it was clear about.
+fn compare(from: Wall, to: Wall, curves: [Curve], edit dice: random.Rng) -> Int {
+  var cycles = search(Catalog(from, 2 + dice.below(7))).cycles
+  dice.shuffle(edit cycles)
+  var clear = 0
+  for cycle in cycles[..min(cycles.size, 4)] {
+    found = carried_over(Catalog(to, cycle.points.size), cycle).cycles
+    match fate_of(cycle, curves) {
+      :carries_on(points) => expect found.any(path => is_same_path(path.points, points))
+      :ceases => expect found.is_empty()
+      :unclear => continue
+    }
+
+    clear += 1
+  }
+
+  clear
+}
+
+// Half of these keep their table's symmetry, under which paths merge and split.
+fn some_wall(edit dice: random.Rng) -> Wall {
+  tug = Tug { handle: dice.below(8), x: 3, y: -2, is_stretch: false }
+  mangled(Shape.all[2 + dice.below(5)], if dice.below(2) == 0 { [tug] } else { [] })
+}
+
+test "one move of a handle, of any size, takes a path where a very slow move does" {
+  set_time_limit(120s)
+  var dice = random.new(each(1, 2, 3)), clear = 0
+  for size in [0.02, 0.02, 0.02, 0.1, 0.3, 0.8] {
+    (wall, handle) = (some_wall(edit dice), dice.below(8))
+    step = Vector { x: size }.turned(tau * F64(dice.below(8)) / 8.0)
+    curves = slowly(share => pull(wall, handle, wall.handles[handle] + step * share).wall.handles)
+    clear += compare(wall, pull(wall, handle, wall.handles[handle] + step).wall, curves, edit dice)
+  }
+
+  expect clear >= 12
+}
+
+test "one move of Bend, of any size, takes a path where a very slow move does" {
+  set_time_limit(120s)
+  var dice = random.new(each(1, 2, 3)), clear = 0
+  for bend in [99, 90, 75, 60, 50, 40] {
+    from = some_wall(edit dice)
+    to = eased(from, bend)
+    clear += compare(from, to, slowly(share => between(from.handles, to.handles, share)), edit dice)
+  }
+
+  expect clear >= 12
+}
