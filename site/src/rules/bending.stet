@@ -11,6 +11,11 @@ pub type Outcome = bent | stretched | stopped
 
 pub data Pulled { wall: Wall, outcome: Outcome }
 
+// A move of the wall counts as straight if it strays by under a tenth of a pixel, or if its handle
+// goes less than a pixel.
+const most_straying = 0.0005
+const shortest_leg = 0.005
+
 // Moves one handle and leaves the others alone, until the wall would dent. From there on the whole
 // table stretches after the handle, since stretching never makes a dent.
 pub fn pull(wall: Wall, handle: Handle, target: Vector) -> Pulled {
@@ -34,6 +39,35 @@ pub fn stretch(wall: Wall, handle: Handle, target: Vector) -> Pulled {
   }
 
   Pulled { wall: as_far_as_possible(wall, handles), outcome: :stopped }
+}
+
+// The walls that a slow move of a handle passes through, from the first to the last, with a
+// straight move between each and the next. `wall_at` gives the wall for each place of the handle. A
+// pull isn't straight, since it turns into a stretch.
+pub fn walls_along(
+  from: Wall,
+  to: Wall,
+  handle: Handle,
+  wall_at: fn(Vector) -> Wall,
+) -> List<Wall> {
+  var walls: List<Wall> = [from]
+  var reached = from.handles[handle], ahead: List<(Vector, Wall)> = [(to.handles[handle], to)]
+  while ahead.pop() is some((place, wall)) {
+    if reached.distance_to(place) > shortest_leg {
+      middle = (reached + place) / 2.0
+      halfway = wall_at(middle)
+      straight = between(walls[walls.size - 1].handles, wall.handles, 0.5)
+      if distance_between(halfway.handles, straight) > most_straying {
+        ahead.extend([(place, wall), (middle, halfway)])
+        continue
+      }
+    }
+
+    reached = place
+    walls.push(wall)
+  }
+
+  walls
 }
 
 // The wall with only a share of its bends. With none of them, it's an ellipse.
@@ -88,4 +122,11 @@ pub fn between(from: Handles, to: Handles, share: F64) -> Handles {
   var handles = from
   for index in 0..handle_count { handles[index] += (to[index] - from[index]) * share }
   handles
+}
+
+// The furthest that any handle has to go.
+pub fn distance_between(from: Handles, to: Handles) -> F64 {
+  var most = 0.0
+  for index, handle in from { most = max(most, handle.distance_to(to[index])) }
+  most
 }

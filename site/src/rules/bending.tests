@@ -138,3 +138,18 @@ test "a wall that's been pulled about still has closed paths" (shape: Shape, tug
   set_time_limit(120s)
   expect not search(Catalog(mangled(shape, tugs), 3)).cycles.is_empty()
 }
+
+test "the walls along a pull keep within half a pixel of a slow one, as it turns into a stretch" {
+  (wall, handle) = (each(Shape.egg, Shape.racetrack).wall(), each(1, 2))
+  (start, step) = (wall.handles[handle], each(Vector { y: -0.5 }, Vector { x: -0.4, y: -0.3 }))
+  end = pull(wall, handle, start + step)
+  walls = walls_along(wall, end.wall, handle, place => pull(wall, handle, place).wall)
+  expect end.outcome == :stretched and walls[0] == wall and walls.last() == end.wall
+  expect walls.size < 20
+  for leg in 1..walls.size {
+    for share in [0.25, 0.5, 0.75] {
+      handles = between(walls[leg - 1].handles, walls[leg].handles, share)
+      expect distance_between(handles, pull(wall, handle, handles[handle]).wall.handles) < 0.0025
+    }
+  }
+}

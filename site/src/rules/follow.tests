@@ -1,15 +1,12 @@
-import math { tau }
 import random
-import ./bending { between, eased, pull }
+import ./bending { eased, pull, stretch, walls_along }
 import ./catalog { Catalog }
-import ./curve { Curve, Handles }
 import ./cycle { Cycle, is_repeat, is_same_path }
 import ./hard_walls { Tug, mangled }
 import ./matrix { Matrix }
-import ./search { carried_over, search }
+import ./search { search }
 import ./shapes { Shape }
 import ./vector { Vector }
-import ./wall { Wall }
 
 // The model moves the wall in this many equal parts, and mends the path's angles after each. It
 // shares only the curve and the solving of equations with the code that it checks.
@@ -69,13 +66,20 @@ fn slowly(handles_at: fn(F64) -> Handles) -> List<Curve> {
   List.filled_by(parts, part => Curve.through(handles_at(F64(part + 1) / F64(parts))))
 }
 
+// What the page would show for a path, after these walls.
+fn listed_after(cycle: Cycle, walls: [Wall]) -> List<Cycle> {
+  var catalog = Catalog(walls[walls.size - 1], cycle.points.size)
+  if followed(cycle.phases, walls) is some(phases) { catalog.propose(phases) }
+  catalog.cycles
+}
+
 // Compares a few of a wall's paths with the model, and gives how many of them it was clear about.
-fn compare(from: Wall, to: Wall, curves: [Curve], edit dice: random.Rng) -> Int {
-  var cycles = search(Catalog(from, 2 + dice.below(7))).cycles
+fn compare(walls: [Wall], curves: [Curve], edit dice: random.Rng) -> Int {
+  var cycles = search(Catalog(walls[0], 2 + dice.below(7))).cycles
   dice.shuffle(edit cycles)
   var clear = 0
   for cycle in cycles[..min(cycles.size, 4)] {
-    found = carried_over(Catalog(to, cycle.points.size), cycle).cycles
+    found = listed_after(cycle, walls)
     match fate_of(cycle, curves) {
       :carries_on(points) => expect found.any(path => is_same_path(path.points, points))
       :ceases => expect found.is_empty()
@@ -101,7 +105,9 @@ test "one move of a handle, of any size, takes a path where a very slow move doe
     (wall, handle) = (some_wall(edit dice), dice.below(8))
     step = Vector { x: size }.turned(tau * F64(dice.below(8)) / 8.0)
     curves = slowly(share => pull(wall, handle, wall.handles[handle] + step * share).wall.handles)
-    clear += compare(wall, pull(wall, handle, wall.handles[handle] + step).wall, curves, edit dice)
+    to = pull(wall, handle, wall.handles[handle] + step).wall
+    walls = walls_along(wall, to, handle, place => pull(wall, handle, place).wall)
+    clear += compare(walls, curves, edit dice)
   }
 
   expect clear >= 12
@@ -113,8 +119,34 @@ test "one move of Bend, of any size, takes a path where a very slow move does" {
   for bend in [99, 90, 75, 60, 50, 40] {
     from = some_wall(edit dice)
     to = eased(from, bend)
-    clear += compare(from, to, slowly(share => between(from.handles, to.handles, share)), edit dice)
+    clear += compare(
+      [from, to],
+      slowly(share => between(from.handles, to.handles, share)),
+      edit dice,
+    )
   }
 
   expect clear >= 12
+}
+
+test "a path that merges with its mirror image carries on as the path between them" {
+  racetrack = Shape.racetrack.wall()
+  stable = search(Catalog(racetrack, 4)).cycles.filter(cycle => cycle.trace.is_near(0.5213, 1e-4))
+  ends = stable.flat_map(cycle => listed_after(cycle, [racetrack, eased(racetrack, 40)]))
+  expect stable.size == 4 and ends.size == 4
+  expect ends.all(end => ends.count(other => is_same_path(other.points, end.points)) >= 2)
+}
+
+test "an ellipse's family is followed as it's stretched, and into a path that it splits into" {
+  ellipse = Shape.ellipse.wall()
+  target = ellipse.handles[1] + Vector { x: 0.02 }
+  to = each(pull(ellipse, 1, target), stretch(ellipse, 1, target)).wall
+  for family in search(Catalog(ellipse, each(3, 4, 7, 12))).cycles {
+    expect listed_after(family, [ellipse, to]).map(cycle => cycle.turns()) == [family.turns()]
+  }
+}
+
+test "a wall that doesn't move leaves a path alone, to the last digit" {
+  egg = Shape.egg.wall()
+  for cycle in search(Catalog(egg, 7)).cycles { expect listed_after(cycle, [egg, egg]) == [cycle] }
 }

@@ -1,5 +1,6 @@
 // A polygon whose corners are on the wall, and are given by their phases.
 import ./bounce { Bounce }
+import ./curve { Curve }
 import ./matrix { Matrix }
 import ./stability { trace_of }
 import ./wall { Wall }
@@ -20,8 +21,8 @@ pub data Slopes { first: List<F64>, second: Matrix }
 pub fn Slopes.is_level(self) -> Bool { @first.all(slope => slope.abs() < 1e-13) }
 
 // It's none if two corners have run together.
-pub fn slopes_of_length(wall: Wall, phases: [F64]) -> Slopes? {
-  spots = phases.map(phase => wall.curve.at(phase))
+pub fn slopes_of_length(curve: Curve, phases: [F64]) -> Slopes? {
+  spots = phases.map(phase => curve.at(phase))
   var first = List.filled(spots.size, 0.0), second = Matrix(spots.size)
   for here, from in spots {
     there = (here + 1) % spots.size
@@ -57,7 +58,7 @@ pub fn trace_round(wall: Wall, phases: [F64]) -> F64 {
 // How far that may be from the trace of the exact path, where every slope is 0. It's none if the
 // slopes don't fix the corners at all.
 pub fn doubt_in_trace(wall: Wall, phases: [F64]) -> F64? {
-  slopes = try slopes_of_length(wall, phases)
+  slopes = try slopes_of_length(wall.curve, phases)
   trace_by_phase = List.filled_by(phases.size, index => {
     var ahead: List<F64> = phases, behind: List<F64> = phases
     ahead[index] += slide
@@ -70,7 +71,7 @@ pub fn doubt_in_trace(wall: Wall, phases: [F64]) -> F64? {
 
 // The same for the corners: how far any of them may be from the exact path's.
 pub fn doubt_in_place(wall: Wall, phases: [F64]) -> F64? {
-  slopes = try slopes_of_length(wall, phases)
+  slopes = try slopes_of_length(wall.curve, phases)
   var worst = 0.0
   for corner, phase in phases {
     var place_by_phase = List.filled(phases.size, 0.0)

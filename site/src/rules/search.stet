@@ -7,7 +7,7 @@ import ./bounce { Shot }
 import ./catalog { Catalog }
 import ./cycle { Cycle, Period }
 import ./families { family_members, has_families }
-import ./matrix { Matrix }
+import ./matrix { Matrix, largest }
 import ./polygon { Slopes, slopes_of_length }
 import ./scatter { scattered }
 import ./wall { Wall }
@@ -95,7 +95,7 @@ fn shaken(phases: [F64]) -> List<List<F64>> {
 fn settle(wall: Wall, guess: [F64]) -> List<F64>? {
   var phases: List<F64> = guess
   for count in 0..most_steps {
-    slopes = try slopes_of_length(wall, phases)
+    slopes = try slopes_of_length(wall.curve, phases)
     if slopes.is_level() {
       return if count == 0 { phases } else { polished(wall, phases) else phases }
     }
@@ -111,10 +111,10 @@ fn settle(wall: Wall, guess: [F64]) -> List<F64>? {
 fn polished(wall: Wall, settled: [F64]) -> List<F64>? {
   var phases: List<F64> = settled
   for _ in 0..2 {
-    phases = try stepped(phases, try slopes_of_length(wall, phases))
+    phases = try stepped(phases, try slopes_of_length(wall.curve, phases))
   }
 
-  if (try slopes_of_length(wall, phases)).is_level() { phases } else { none }
+  if (try slopes_of_length(wall.curve, phases)).is_level() { phases } else { none }
 }
 
 fn stepped(phases: [F64], slopes: Slopes) -> List<F64>? {
@@ -127,10 +127,4 @@ fn stepped(phases: [F64], slopes: Slopes) -> List<F64>? {
 fn damped(take matrix: Matrix, size: Size, amount: F64) -> Matrix {
   for index in 0..size { matrix.add(index, index, -amount) }
   matrix
-}
-
-fn largest(values: [F64]) -> F64 {
-  var most = 0.0
-  for value in values { most = max(most, value.abs()) }
-  most
 }
