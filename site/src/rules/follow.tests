@@ -150,3 +150,10 @@ test "a wall that doesn't move leaves a path alone, to the last digit" {
   egg = Shape.egg.wall()
   for cycle in search(Catalog(egg, 7)).cycles { expect listed_after(cycle, [egg, egg]) == [cycle] }
 }
+
+test "an ellipse's long axis is followed to the egg's" {
+  ellipse = Shape.ellipse.wall()
+  axis = search(Catalog(ellipse, 2)).cycles.max_by(cycle => cycle.length()) else panic("it has two")
+  expect listed_after(axis, [ellipse, Shape.egg.wall()]).map(cycle => cycle.length().to_fixed(9))
+    == ["5.360000000"]
+}

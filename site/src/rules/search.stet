@@ -5,7 +5,7 @@ import math { tau }
 import random
 import ./bounce { Shot }
 import ./catalog { Catalog }
-import ./cycle { Cycle, Period }
+import ./cycle { Period }
 import ./families { family_members, has_families }
 import ./matrix { Matrix, largest }
 import ./polygon { Slopes, slopes_of_length }
@@ -43,19 +43,6 @@ fn try_each(edit catalog: Catalog, guesses: [List<F64>]) {
   for guess in guesses {
     if settle(catalog.wall, guess) is some(phases) { catalog.propose(phases) }
   }
-}
-
-// Adds the path that a cycle of a slightly different wall has turned into, if it's still there.
-pub fn carried_over(take catalog: Catalog, cycle: Cycle) -> Catalog {
-  claim result.grew_from(old catalog)
-
-  phases = settle(catalog.wall, cycle.phases) else return catalog
-  for index, phase in phases {
-    if (phase - cycle.phases[index]).abs() > longest_step { return catalog }
-  }
-
-  catalog.propose(phases)
-  catalog
 }
 
 // The circle's own closed paths, which every oval has bent copies of.

@@ -2,6 +2,7 @@ import math { pi }
 import ./bending { eased, is_ellipse }
 import ./bounce { Bounce }
 import ./curve { handles_along }
+import ./cycle { Cycle }
 import ./hard_walls { Tug, mangled }
 import ./polygon { trace_round }
 import ./shapes { Shape }
@@ -142,11 +143,6 @@ test "two paths that have just merged are one neutral path" {
   cycles = catalog.order().map(index => catalog.cycles[index])
   expect cycles.map(cycle => cycle.stability().label) == ["Stable", "Unstable", "Neutral"]
   expect cycles[2].trace == 2.0
-}
-
-test "a path is carried over to a wall that's nearly the same" {
-  catalog = carried_over(Catalog(Shape.egg.wall(), 2), found(:ellipse, 2)[1])
-  expect catalog.cycles.map(cycle => cycle.length().to_fixed(9)) == ["5.360000000"]
 }
 
 // Paths that go round once are born in pairs, and one of each pair has a trace over 2. This table

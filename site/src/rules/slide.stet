@@ -1,6 +1,7 @@
 // A slide, and the setting of the page that it holds.
 import json { Json }
 import ./catalog { Catalog }
+import ./choice { Choice }
 import ./cycle { Cycle, is_same_path, longest_period }
 import ./frame { Frame }
 import ./playback { Preview, Speed }
@@ -42,4 +43,10 @@ pub fn Setting.retraced(self) -> Catalog {
   var catalog = Catalog(@scene.wall(), @scene.period)
   if @path is some(phases) { catalog.propose(phases) }
   catalog
+}
+
+// A path that doesn't close on the slide's own wall isn't there to be followed.
+pub fn Setting.choice(self) -> Choice {
+  cycle = @retraced().cycles.first() else return Choice.unmade()
+  Choice.of(cycle.phases)
 }

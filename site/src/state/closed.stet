@@ -1,8 +1,10 @@
 // The closed paths: the list of those that were found, and the one that's chosen.
 import worker
 import ../rules/catalog { Catalog, share_a_card }
+import ../rules/choice { Choice }
 import ../rules/cycle { Cycle, is_same_path }
-import ../rules/search { carried_over, search }
+import ../rules/follow { followed }
+import ../rules/search { search }
 import ./play
 import ./setup
 
@@ -11,10 +13,11 @@ pub const nudge_degrees = 1.0
 // While a search is running, this is still the list for an earlier wall or period.
 pub var found: Catalog? = none
 
-// The chosen path is in a catalog of its own, so that it's retraced whenever the wall moves.
-var pinned = Catalog(setup.wall, setup.period)
+// How often the scene had been replaced when that list's search began.
+var replacements_at_search = 0
 
-pub live chosen: Cycle? = @pinned.cycles.first()
+pub live chosen: Cycle? = setup.pinned.cycles.first()
+pub live is_lost = setup.choice.is_made and @chosen is none
 
 pub live is_searching =
   not (@found is some(catalog) and is_current(catalog) and has_chosen(catalog))
@@ -31,24 +34,11 @@ fn has_chosen(catalog: Catalog) -> Bool {
 // Each search starts from the chosen path, so that it's never missing from the list.
 task keep_up {
   loop {
-    await until @is_searching and is_current(@pinned)
-    start = @pinned
+    await until @is_searching
+    (start, replacements) = (setup.pinned, setup.replacements)
     @found = await worker.run(() => search(start)) else search(start)
+    @replacements_at_search = replacements
   }
-}
-
-task follow_wall {
-  restart on setup.wall, setup.period
-
-  // A slide's path comes with its wall, and mustn't be moved.
-  if not is_current(@pinned) { pin(@chosen) }
-}
-
-pub fn restore(pinned: Catalog) { @pinned = pinned }
-
-fn pin(cycle: read Cycle?) {
-  empty = Catalog(setup.wall, setup.period)
-  @pinned = if cycle is some(earlier) { carried_over(empty, earlier) } else { empty }
 }
 
 // A search that began before the choice may have listed another member of the chosen path's family.
@@ -58,7 +48,13 @@ pub fn is_chosen(cycle: Cycle) -> Bool {
 }
 
 pub fn toggle(cycle: Cycle) {
-  pin(if is_chosen(cycle) { none } else { cycle })
+  if is_chosen(cycle) { return setup.set_choice(Choice.unmade()) }
+
+  // The list may be an earlier wall's, and its paths only carry on if that was bent into this one.
+  listed = @found else return
+  is_bent = listed.period == setup.period and @replacements_at_search == setup.replacements
+  if not (is_current(listed) or is_bent) { return }
+  setup.set_choice(Choice.of(followed(cycle.phases, [listed.wall, setup.wall])))
   shoot(0.0)
 }
 

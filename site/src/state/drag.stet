@@ -1,7 +1,7 @@
 // What a pointer is dragging, on the table or on the chart. Points are in the table's own units, or
 // in the chart's.
 import ../rules/aim
-import ../rules/bending { Handle, Outcome }
+import ../rules/bending { Handle, Outcome, Pulled }
 import ../rules/portrait { shot_at }
 import ../rules/scene { Scene }
 import ../rules/vector { Vector }
@@ -78,14 +78,13 @@ pub fn step_handle(handle: Handle, step: Vector, is_stretch: Bool) {
 fn move_handle(from: Wall, handle: Handle, target: Vector, is_stretch: Bool) {
   // A mere click mustn't reset the Bend slider.
   if target.distance_to(setup.wall.handles[handle]) < 1e-9 { return }
-  pulled = if is_stretch {
-    bending.stretch(from, handle, target)
-  } else {
-    bending.pull(from, handle, target)
-  }
-
-  setup.reshape(pulled.wall)
+  pulled = pull(from, handle, target, is_stretch)
+  setup.reshape(pulled.wall, handle, place => pull(from, handle, place, is_stretch).wall)
   report(pulled.outcome)
+}
+
+fn pull(wall: Wall, handle: Handle, target: Vector, is_stretch: Bool) -> Pulled {
+  if is_stretch { bending.stretch(wall, handle, target) } else { bending.pull(wall, handle, target) }
 }
 
 action report(outcome: Outcome) {

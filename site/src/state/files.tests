@@ -5,11 +5,12 @@ import ../helpers {
 }
 import ../rules/bounce { Bounce, Shot }
 import ../rules/catalog { Catalog }
-import ../rules/cycle { is_same_path }
+import ../rules/cycle { Cycle, is_same_path }
+import ../rules/follow { followed }
 import ../rules/hard_walls { awkward_links, scene_of }
 import ../rules/sample_slides { plain_slide }
 import ../rules/scene { Scene }
-import ../rules/search { carried_over, search }
+import ../rules/search { search }
 import ../rules/slide { Slide }
 
 with test_tabs
@@ -109,8 +110,10 @@ test "a slide's path gets a card, though the last search of its wall missed it" 
   // Some paths are only found by following them from a wall with a little less Bend.
   scene = scene_of("racetrack~100~0.3~60~8")
   listed = search(Catalog(scene.wall(), 8)).cycles
-  missed = search(Catalog(Scene { ..scene, bend: 95 }.wall(), 8)).cycles
-      .flat_map(cycle => carried_over(Catalog(scene.wall(), 8), cycle).cycles)
+  gentler = Scene { ..scene, bend: 95 }.wall()
+  missed = search(Catalog(gentler, 8)).cycles
+      .filter_map(cycle => followed(cycle.phases, [gentler, scene.wall()]))
+      .filter_map(phases => Cycle.retraced(scene.wall(), phases))
       .first_where(cycle => not listed.any(other => is_same_path(other.points, cycle.points)))
     else panic("the search missed nothing")
 

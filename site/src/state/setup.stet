@@ -1,15 +1,21 @@
-// What the person has chosen: the wall, the shot, and how soon a path has to close.
+// What the person has chosen: the wall, the shot, how soon a path has to close, and which path.
 import router
-import ../rules/bending { Percent, eased }
+import ../rules/bending { Handle, Percent, eased, walls_along }
 import ../rules/bounce { Shot }
+import ../rules/choice { Choice }
 import ../rules/cycle { Period }
+import ../rules/follow { followed }
 import ../rules/scene { Scene }
+import ../rules/vector { Vector }
 import ../rules/wall { Wall }
 import ./history
 
 const dissolve_step = 120ms
 
 pub var scene = Scene.read(router.query("scene") else "") else Scene.opening()
+
+// Whatever changes the wall or the period also says what becomes of this.
+pub var choice = Choice.unmade()
 
 // How often the scene has been replaced, as by Undo or a ready-made table. Bending doesn't count.
 pub var replacements = 0
@@ -20,40 +26,63 @@ pub live shot = @scene.shot
 pub live period = @scene.period
 pub live wall = eased(@design, @bend)
 
+// The chosen path is in a catalog of its own, so that it's retraced whenever the wall moves.
+pub live pinned = @choice.retraced(@wall, @period)
+
 pub fn restore(scene: Scene) {
   dissolve.stop()
+  if scene.period != @period { @choice = Choice.unmade() }
+  @choice.follow(@wall, scene.wall())
   @scene = scene
   @replacements += 1
 }
 
 pub fn choose(wall: Wall) {
   history.end_step()
+  if wall != @design { @choice = Choice.unmade() }
   restore(Scene { ..@scene, design: wall, bend: 100 })
 }
 
-pub fn reshape(wall: Wall) {
-  @scene.design = wall
-  set_bend(100)
+// A handle has moved to make this wall, and `wall_at` gives the wall for each place on its way.
+pub fn reshape(wall: Wall, handle: Handle, wall_at: fn(Vector) -> Wall) {
+  dissolve.stop()
+  if @pinned.cycles.first() is some(cycle) {
+    @choice = Choice.of(followed(cycle.phases, walls_along(@wall, wall, handle, wall_at)))
+  } else if @choice.is_made {
+    @choice = Choice.of(none)
+  }
+
+  @scene = Scene { ..@scene, design: wall, bend: 100 }
 }
 
 pub fn set_bend(percent: Percent) {
   dissolve.stop()
+  bend_to(percent)
+}
+
+fn bend_to(percent: Percent) {
+  @choice.follow(@wall, eased(@design, percent))
   @scene.bend = percent
 }
 
 pub fn aim(shot: Shot) { @scene.shot = shot }
 
-pub fn set_period(period: Period) { @scene.period = period }
+pub fn set_period(period: Period) {
+  if period != @period { @choice = Choice.unmade() }
+  @scene.period = period
+}
+
+pub fn set_choice(choice: Choice) { @choice = choice }
 
 // Relaxes the wall into its ellipse, and then slowly brings its bends back.
 pub action dissolve() {
   restart if running
 
   history.end_step()
-  @scene.bend = 0
+  bend_to(0)
   await sleep(1s)
   while @scene.bend < 100 {
-    @scene.bend += 1
+    bend_to(@scene.bend + 1)
     await sleep(dissolve_step)
   }
 }

@@ -23,7 +23,7 @@ pub fn put(setting: Setting) {
   @showings += 1
   drag.let_go()
   setup.restore(setting.scene)
-  closed.restore(setting.retraced())
+  setup.set_choice(setting.choice())
   chart.set_frame(setting.frame)
   play.set_speed(setting.speed)
   play.set_preview(setting.preview)

@@ -3,6 +3,7 @@ import ../rules/cycle { Cycle }
 import ../rules/portrait { chart_point }
 import ../rules/vector { Vector }
 import ../state/chart
+import ../state/closed
 import ../state/setup
 import ./picture
 import ./plot
@@ -14,6 +15,13 @@ pub view Route(cycle: Cycle) {
     <polygon class="halo" points={points}/>
     <polygon class="route" points={points}/>
   </g>
+}
+
+// It's always there, so that a screen reader hears it being filled.
+pub view Loss() {
+  <span class="loss" role="status">
+    if closed.is_lost { <strong>"The path was lost,"</strong> " so none is chosen." }
+  </span>
 }
 
 // Run backward, a path has the same positions and the opposite angles, so those are marked too.

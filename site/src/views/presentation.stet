@@ -7,6 +7,7 @@ import ../state/presenting
 import ../state/slides
 import ./ball { PlayControls }
 import ./chart { Chart }
+import ./chosen { Loss }
 import ./gallery { trace_in_digits }
 import ./handles { BendControls }
 import ./table { Table }
@@ -26,6 +27,7 @@ pub view Presentation(layout: Layout) {
     <footer>
       <p class="facts">
         if closed.chosen is some(cycle) { <Facts cycle={cycle}/> }
+        <Loss/>
       </p>
       <div class="controls"><PlayControls/><BendControls/><Navigation/></div>
     </footer>

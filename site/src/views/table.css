@@ -1,4 +1,6 @@
 .table { position: relative }
+.corner { position: absolute; top: 10px; right: 14px; margin: 0; border-radius: 4px; background: var(--slate); line-height: 1.3; text-align: right; pointer-events: none }
+.corner :global(strong) { display: block }
 
 .cloth { fill: var(--cloth); filter: drop-shadow(0 6px 28px #1fbf9a22) }
 .wall { fill: none; stroke: var(--wall); stroke-width: 3; stroke-linejoin: round }

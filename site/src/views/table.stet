@@ -4,16 +4,22 @@ import ../rules/wall { Wall }
 import ../state/closed
 import ../state/drag
 import ../state/play
+import ../state/presenting
 import ../state/setup
 import ./ball { Balls, Readouts }
-import ./chosen { Route }
+import ./chosen { Loss, Route }
 import ./cue { Cue }
 import ./handles { Handles }
 import ./picture
 import ./trail { Trail }
 
 pub view Table() {
-  <div class="table"><Stage/><Readouts/></div>
+  <div class="table">
+    <Stage/>
+    <Readouts/>
+    // A presentation says this where the path's figures were, since it may have no table.
+    if presenting.layout is none { <p class="corner"><Loss/></p> }
+  </div>
 }
 
 view Stage() {
