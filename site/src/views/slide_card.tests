@@ -95,3 +95,23 @@ test "a tab that missed another's save doesn't erase it" {
   tab.click("Update slide 1")
   expect captions(tab) == "Ellipse Egg"
 }
+
+test "Ctrl+Z in the angle's field leaves a caption alone" {
+  (tab, other) = (open_paused(), open_paused())
+  tab.click("Add slide")
+  type_keys(tab, "Caption of slide 1", "rings")
+  for label in ["Egg", "Add slide", "Start angle"] { tab.click(label) }
+  tab.press("up")
+  expect tab.value("Start angle") == "46"
+  tab.press("ctrl+z")
+  expect captions(tab) == "rings " and captions(other) == "rings "
+  expect tab.value("Start angle") is "45" | "46" and tab.is_focused("Start angle")
+  tab.reload()
+  expect captions(tab) == "rings "
+}
+
+// Only Chromium keeps its own history of what's typed, and measuring a field moves the test there.
+fn type_keys(tab: BrowserTab, field: Str, keys: Str) {
+  _ = tab.bounding_box(field)
+  for key in keys.chars { tab.press_in(field, "{key}") }
+}
