@@ -115,3 +115,34 @@ fn type_keys(tab: BrowserTab, field: Str, keys: Str) {
   _ = tab.bounding_box(field)
   for key in keys.chars { tab.press_in(field, "{key}") }
 }
+
+test "no key for undo or redo changes a caption from anywhere else, when Undo and Redo wouldn't" {
+  set_time_limit(120s)
+  tab = open_paused()
+  for _ in 0..3 { tab.click("Add slide") }
+
+  // A field can undo its own typing. That leaves the browser one caption to undo, and one to redo.
+  type_keys(tab, "Caption of slide 1", "ab")
+  type_keys(tab, "Caption of slide 2", "c")
+  tab.press("ctrl+z")
+  tab.click("Egg")
+  expect captions(tab) == "ab  "
+  saved = tab.stored(:local, "talk")
+  places = [
+    "Start position", "Start angle", "Caption of slide 3", "Layout of slide 3", "Speed", "Preview",
+    "Bend", "Twin", "Guide", "Present",
+  ]
+
+  for place in places {
+    tab.focus(place)
+    if place is "Guide" | "Present" { tab.press("enter") }
+    for key in ["ctrl+y", "ctrl+shift+z", "ctrl+z", "ctrl+y", "ctrl+shift+z"] {
+      tab.press(key)
+      expect tab.stored(:local, "talk") == saved
+    }
+
+    tab.press("escape")
+  }
+
+  expect captions(tab) == "ab  "
+}
