@@ -1,4 +1,5 @@
 // The keyboard's shortcuts, for a lecturer whose hand isn't on the mouse.
+import browser
 import widgets/shortcuts { Command }
 import ../rules/bending { is_ellipse }
 import ./drag
@@ -55,6 +56,14 @@ pub fn press(key: KeyEvent) {
   if @listener.press(KeyEvent { ..key, in_text_field: false }, in_talk) is some(action) {
     run(action)
   }
+}
+
+// A browser may keep one history for all the fields, so its own undo and redo can reach any of
+// them. They're only let into the one that has the focus.
+pub fn confine_undo(change: TextEvent) {
+  if change.input_type is not ("historyUndo" | "historyRedo") { return }
+  field = browser.event_of(change.handle)?.target?.as<Element>() else return
+  if not field.is_same_node(document.active_element) { change.prevent_default() }
 }
 
 fn run(action: Action) {
