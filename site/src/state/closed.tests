@@ -1,7 +1,7 @@
-import test_tabs { BrowserTab, css }
+import test_tabs { BrowserTab, css, wait }
 import ../helpers {
-  choose_path, chosen_path, corners_of, eggs_path, listed_paths, open_paused, open_with_path,
-  press_on_handle, says_lost,
+  choose_path, chosen_path, corners_of, current_slide, eggs_path, listed_paths, open_paused,
+  open_with_path, press_on_handle, says_lost,
 }
 import ../rules/vector { Vector }
 
@@ -70,4 +70,45 @@ test "a card that's pressed during a search is followed from a bent wall, but no
     tab.click(css(".cards li:nth-of-type(1) .path"))
     expect chosen_path(tab) == expected and not says_lost(tab)
   }
+}
+
+fn bend_to(tab: BrowserTab, percent: Int) -> Text {
+  tab.type("Bend", "{percent}")
+  chosen_path(tab)
+}
+
+test "a triangle stays chosen at a Bend of 0%, and comes back as itself" {
+  tab = open_with_path("cushion", 3, each(1, 3))
+  (first, corners) = (chosen_path(tab), route(tab))
+  expect first.starts_with("Unstable length 5.939")
+  expect bend_to(tab, 1) == "Stable length 5.924, 1.999996"
+  expect bend_to(tab, 0) == "Neutral length 5.924, 2.0000"
+  expect bend_to(tab, 1) == "Stable length 5.924, 1.999996"
+  expect bend_to(tab, 100) == first and route(tab) == corners
+}
+
+test "Order to chaos brings back the very path that a slide had" {
+  set_time_limit(120s)
+  (shape, period, place, expected) = each(
+    ("racetrack", 4, 1, "Stable length 7.532, 0.5213"),
+    ("cushion", 5, 10, "Unstable length 10.877, -12.5959"),
+  )
+
+  tab = open_with_path(shape, period, place)
+  corners = route(tab)
+  for label in ["Add slide", "Present"] { tab.click(label) }
+  tab.press("o")
+  expect tab.has_text(css(".facts"), "Neutral")
+  wait(14s)
+  expect tab.value("Bend") == "100" and route(tab) == corners
+  tab.press("escape")
+  expect chosen_path(tab) == expected and current_slide(tab) == "1"
+}
+
+test "a path that ceased on the way down comes back on the way up" {
+  tab = open_with_path("pebble", 4, 2)
+  (first, last) = (chosen_path(tab), bend_to(tab, 67))
+  expect bend_to(tab, 0) == "" and says_lost(tab)
+  expect bend_to(tab, 67) == last and not says_lost(tab)
+  expect bend_to(tab, 100) == first
 }
