@@ -1,3 +1,4 @@
+import random
 import test_tabs { BrowserTab, css, wait }
 import ../helpers {
   choose_path, chosen_path, corners_of, current_slide, eggs_path, listed_paths, open_paused,
@@ -111,4 +112,33 @@ test "a path that ceased on the way down comes back on the way up" {
   expect bend_to(tab, 0) == "" and says_lost(tab)
   expect bend_to(tab, 67) == last and not says_lost(tab)
   expect bend_to(tab, 100) == first
+}
+
+// The chosen path's corners and its trace, or else what the page says.
+fn shown_path(tab: BrowserTab) -> Text {
+  if says_lost(tab) {
+    "lost"
+  } else {
+    "{route(tab).map(((x, y)) => "{x},{y}").join(" ")} {tab.texts(css("dd"))[1]}"
+  }
+}
+
+test "while only Bend changes, each Bend always has the same path" {
+  set_time_limit(120s)
+  (shape, period) = each(("racetrack", 4), ("racetrack", 6), ("cushion", 5), ("plectrum", 7))
+  var dice = random.new(period)
+  bends = [0, 1, 30, 55, 80, 100]
+  tab = open_paused("/?scene={shape}~100~0.555~45~{period}")
+  for home in [100, 80, 0] {
+    _ = bend_to(tab, home)
+    place = 1 + dice.below(tab.count(css(".path")))
+    choose_path(tab, place)
+    if chosen_path(tab) == "" { choose_path(tab, place) }
+    var seen = Map.of([home], bend => (bend, shown_path(tab)))
+    for bend in List.filled_by(10, _ => bends[dice.below(bends.size)]) + [0, home] {
+      tab.type("Bend", "{bend}")
+      shown = shown_path(tab)
+      expect seen.get_or_insert(bend, shown) == shown
+    }
+  }
 }
