@@ -19,7 +19,11 @@ import ./views/toolbar { Toolbar }
 const config = site.Config { base: "./" }
 
 view Page() {
-  <main class="dark" on.keydown={commands.press(event)} on.beforeinput={commands.confine_undo(event)}>
+  <main
+    class="dark"
+    on.keydown={commands.press(event)}
+    on.beforeinput={commands.confine_undo(event)}
+  >
     if presenting.layout is some(layout) { <Presentation layout={layout}/> } else { <Workbench/> }
     if commands.shows_guide { <Guide on.close={commands.show_guide(false)}/> }
     <ToastList/>

@@ -119,8 +119,9 @@ pub fn open_with_path(shape: Str, period: Int, place: Int) -> BrowserTab {
 // The pressed card and the trace, once the search is over. It's "" if no path is chosen.
 pub fn chosen_path(tab: BrowserTab) -> Text {
   wait(100ms)
-  (tab.texts(css(".path[aria-pressed=true]")) + tab.texts(css("dl div:nth-of-type(2) dd")))
-    .join(", ")
+  (tab.texts(css(".path[aria-pressed=true]")) + tab.texts(css("dl div:nth-of-type(2) dd"))).join(
+    ", "
+  )
 }
 
 pub const eggs_path = "Stable length 6.855, 1.5789"

@@ -1,25 +1,56 @@
 // The closed path that the person has chosen, if any.
+import ./bending { Percent, eased }
 import ./catalog { Catalog }
 import ./cycle { Period }
 import ./follow { followed }
 import ./wall { Wall }
 
-// Only its bounces are kept, so it can't be shown without being retraced. It has none once it's lost.
-pub type Choice { pub readonly is_made: Bool = false, phases: List<F64>? = none }
+// Only a path's bounces are kept, so it can't be shown without being retraced.
+type Course = through(List<F64>) | lost
+
+// A path that has merged or ceased can't be followed back. So it's only ever followed away from its
+// home, which is the Bend that it was chosen at, and its course at each Bend is kept.
+pub type Choice { home: Percent = 100, courses: Map<Percent, Course> = Map() }
 
 pub fn Choice.unmade() -> Choice { Choice {} }
 
-pub fn Choice.of(phases: List<F64>?) -> Choice { Choice { is_made: true, phases } }
-
-pub fn Choice.follow(edit self, from: Wall, to: Wall) {
-  if @phases is some(phases) { @phases = followed(phases, [from, to]) }
+// With no phases, it's a path that has been lost.
+pub fn Choice.of(home: Percent, phases: List<F64>?) -> Choice {
+  Choice { home, courses: Map.of([home], bend => (bend, course_of(phases))) }
 }
 
-// A list of just the path, which is empty if there's none or it doesn't close on this wall.
-pub fn Choice.retraced(self, wall: Wall, period: Period) -> Catalog {
+fn course_of(phases: List<F64>?) -> Course {
+  if phases is some(found) { :through(found) } else { :lost }
+}
+
+pub fn Choice.is_made(self) -> Bool { @courses.has(@home) }
+
+// Follows the path as far as this Bend, 1% at a time.
+pub fn Choice.follow(edit self, design: Wall, goal: Percent) {
+  // A Bend that has been reached keeps its path, and this one is reached.
+  claim every bend, course in old @courses { identical(@courses.get(bend), some(course)) }
+  claim @home == old @home and if old @is_made() { @courses.has(goal) }
+
+  step = if goal < @home { -1 } else { 1 }
+  for count in 0..(goal - @home).abs() {
+    invariant if old @is_made() { @courses.has(Percent(@home + count * step)) }
+
+    (from, to) = (Percent(@home + count * step), Percent(@home + (count + 1) * step))
+    if @courses.has(to) { continue }
+    course = @courses.get(from) else return
+    @courses[to] = match course {
+      :through(phases) => course_of(followed(phases, [eased(design, from), eased(design, to)]))
+      :lost => :lost
+    }
+  }
+}
+
+// A list of just the path at this Bend, which is empty if there's none or it doesn't close on the
+// wall.
+pub fn Choice.retraced(self, bend: Percent, wall: Wall, period: Period) -> Catalog {
   claim identical(result.wall, wall) and result.period == period and result.cycles.size <= 1
 
   var catalog = Catalog(wall, period)
-  if @phases is some(phases) { catalog.propose(phases) }
+  if @courses.get(bend) is some(:through(phases)) { catalog.propose(phases) }
   catalog
 }

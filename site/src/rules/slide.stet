@@ -48,5 +48,5 @@ pub fn Setting.retraced(self) -> Catalog {
 // A path that doesn't close on the slide's own wall isn't there to be followed.
 pub fn Setting.choice(self) -> Choice {
   cycle = @retraced().cycles.first() else return Choice.unmade()
-  Choice.of(cycle.phases)
+  Choice.of(@scene.bend, cycle.phases)
 }

@@ -17,7 +17,7 @@ pub var found: Catalog? = none
 var replacements_at_search = 0
 
 pub live chosen: Cycle? = setup.pinned.cycles.first()
-pub live is_lost = setup.choice.is_made and @chosen is none
+pub live is_lost = setup.choice.is_made() and @chosen is none
 
 pub live is_searching =
   not (@found is some(catalog) and is_current(catalog) and has_chosen(catalog))
@@ -54,7 +54,7 @@ pub fn toggle(cycle: Cycle) {
   listed = @found else return
   is_bent = listed.period == setup.period and @replacements_at_search == setup.replacements
   if not (is_current(listed) or is_bent) { return }
-  setup.set_choice(Choice.of(followed(cycle.phases, [listed.wall, setup.wall])))
+  setup.set_choice(Choice.of(setup.bend, followed(cycle.phases, [listed.wall, setup.wall])))
   shoot(0.0)
 }
 

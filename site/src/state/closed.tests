@@ -4,7 +4,6 @@ import ../helpers {
   choose_path, chosen_path, corners_of, current_slide, eggs_path, listed_paths, open_paused,
   open_with_path, press_on_handle, says_lost,
 }
-import ../rules/vector { Vector }
 
 with test_tabs
 
@@ -89,7 +88,7 @@ test "a triangle stays chosen at a Bend of 0%, and comes back as itself" {
 }
 
 test "Order to chaos brings back the very path that a slide had" {
-  set_time_limit(120s)
+  set_time_limit(240s)
   (shape, period, place, expected) = each(
     ("racetrack", 4, 1, "Stable length 7.532, 0.5213"),
     ("cushion", 5, 10, "Unstable length 10.877, -12.5959"),

@@ -84,7 +84,11 @@ fn move_handle(from: Wall, handle: Handle, target: Vector, is_stretch: Bool) {
 }
 
 fn pull(wall: Wall, handle: Handle, target: Vector, is_stretch: Bool) -> Pulled {
-  if is_stretch { bending.stretch(wall, handle, target) } else { bending.pull(wall, handle, target) }
+  if is_stretch {
+    bending.stretch(wall, handle, target)
+  } else {
+    bending.pull(wall, handle, target)
+  }
 }
 
 action report(outcome: Outcome) {

@@ -27,12 +27,17 @@ pub live period = @scene.period
 pub live wall = eased(@design, @bend)
 
 // The chosen path is in a catalog of its own, so that it's retraced whenever the wall moves.
-pub live pinned = @choice.retraced(@wall, @period)
+pub live pinned = @choice.retraced(@bend, @wall, @period)
 
 pub fn restore(scene: Scene) {
   dissolve.stop()
   if scene.period != @period { @choice = Choice.unmade() }
-  @choice.follow(@wall, scene.wall())
+  if scene.design == @design {
+    @choice.follow(@design, scene.bend)
+  } else if @pinned.cycles.first() is some(cycle) {
+    @choice = Choice.of(scene.bend, followed(cycle.phases, [@wall, scene.wall()]))
+  }
+
   @scene = scene
   @replacements += 1
 }
@@ -47,9 +52,9 @@ pub fn choose(wall: Wall) {
 pub fn reshape(wall: Wall, handle: Handle, wall_at: fn(Vector) -> Wall) {
   dissolve.stop()
   if @pinned.cycles.first() is some(cycle) {
-    @choice = Choice.of(followed(cycle.phases, walls_along(@wall, wall, handle, wall_at)))
-  } else if @choice.is_made {
-    @choice = Choice.of(none)
+    @choice = Choice.of(100, followed(cycle.phases, walls_along(@wall, wall, handle, wall_at)))
+  } else if @choice.is_made() {
+    @choice = Choice.of(100, none)
   }
 
   @scene = Scene { ..@scene, design: wall, bend: 100 }
@@ -61,7 +66,7 @@ pub fn set_bend(percent: Percent) {
 }
 
 fn bend_to(percent: Percent) {
-  @choice.follow(@wall, eased(@design, percent))
+  @choice.follow(@design, percent)
   @scene.bend = percent
 }
 
