@@ -1,8 +1,8 @@
 import random
 import test_tabs { BrowserTab, css, wait }
 import ../helpers {
-  choose_path, chosen_path, corners_of, current_slide, eggs_path, listed_paths, open_paused,
-  open_with_path, press_on_handle, says_lost,
+  choose_path, chosen_path, chosen_shape, corners_of, current_slide, eggs_path, handle_at,
+  listed_paths, open_paused, open_with_path, press_on_handle, says_lost,
 }
 
 with test_tabs
@@ -140,4 +140,50 @@ test "while only Bend changes, each Bend always has the same path" {
       expect seen.get_or_insert(bend, shown) == shown
     }
   }
+}
+
+const cushions_square = "Stable length 6.234, 1.7786"
+
+// Takes hold of the top handle and moves it, without letting go.
+fn hold_top_handle(tab: BrowserTab, right: F64, down: F64) {
+  (x, y) = handle_at(tab, 3)
+  tab.point_at(css("#table"), F64(x), F64(y))
+  tab.pointer_down()
+  tab.point_at(css("#table"), F64(x) + right, F64(y) + down)
+}
+
+test "giving up a drag, undoing it or redoing it brings back that wall's path" {
+  tab = open_with_path("cushion", 4, 1)
+  tab.click("Add slide")
+  hold_top_handle(tab, 35.0, 0.0)
+  moved = chosen_path(tab)
+  expect moved.starts_with("Stable length 6.230") and current_slide(tab) == "1 changed"
+  tab.press("escape")
+  tab.pointer_up()
+  expect chosen_path(tab) == cushions_square and current_slide(tab) == "1"
+  hold_top_handle(tab, 35.0, 0.0)
+  tab.pointer_up()
+  tab.click("Undo")
+  expect chosen_path(tab) == cushions_square and current_slide(tab) == "1"
+  tab.click("Redo")
+  expect chosen_path(tab) == moved
+}
+
+test "Escape brings back a path that ceased during the drag" {
+  tab = open_with_path("egg", 4, 1)
+  tab.click("Add slide")
+  hold_top_handle(tab, 0.0, 30.0)
+  expect says_lost(tab)
+  tab.press("escape")
+  expect chosen_path(tab) == eggs_path and current_slide(tab) == "1" and not says_lost(tab)
+}
+
+test "Undo brings back a path that ceased, or that another table put away" {
+  tab = open_with_path("egg", 4, 1)
+  is_bent = each(true, false)
+  if is_bent { press_on_handle(tab, 3, "down") } else { tab.click("Circle") }
+  tab.click("Undo")
+  expect chosen_shape(tab) == "Egg" and chosen_path(tab) == eggs_path
+  tab.click("Redo")
+  expect chosen_path(tab) == "" and says_lost(tab) == is_bent
 }
