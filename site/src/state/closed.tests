@@ -187,3 +187,57 @@ test "Undo brings back a path that ceased, or that another table put away" {
   tab.click("Redo")
   expect chosen_path(tab) == "" and says_lost(tab) == is_bent
 }
+
+// The wall, and the path that's shown on it.
+fn table_of(tab: BrowserTab) -> (Text?, Text) {
+  (
+    tab.attribute(css("#table .wall"), "points"),
+    if tab.count(css(".account")) == 0 and not says_lost(tab) { "none" } else { shown_path(tab) },
+  )
+}
+
+// A path is chosen or put away, and the wall changes before the page has rested.
+fn choose_and_bend(tab: BrowserTab, edit dice: random.Rng) -> (Text?, Text) {
+  for _ in 0..dice.below(3) { choose_path(tab, 1 + dice.below(2)) }
+  left = table_of(tab)
+  match dice.below(4) {
+    0 => tab.type("Bend", if tab.value("Bend") == "20" { "70" } else { "20" })
+    1 => tab.click(if chosen_shape(tab) == "Egg" { "Racetrack" } else { "Egg" })
+    else => press_on_handle(tab, 1 + dice.below(8), ["left", "down"][dice.below(2)])
+  }
+
+  wait(500ms)
+  left
+}
+
+test "Undo and Redo come to each wall with the path that it last had" {
+  set_time_limit(120s)
+  var dice = random.new(each(1, 2, 3))
+  tab = open_with_path("egg", 4, 1)
+  var tables = List<(Text?, Text)>()
+  for _ in 0..10 { tables.push(choose_and_bend(tab, edit dice)) }
+  tables.push(table_of(tab))
+  for (label, order) in [("Undo", tables.reversed()), ("Redo", tables)] {
+    var met: List<(Text?, Text)> = [table_of(tab)]
+    while tab.is_enabled(label) {
+      tab.click(label)
+      if table_of(tab) != met[met.size - 1] { met.push(table_of(tab)) }
+    }
+
+    expect met == order
+  }
+}
+
+test "undoing a showing brings back a path's whole course, and redoing it brings the slide's" {
+  tab = open_with_path("racetrack", 4, 1)
+  first = shown_path(tab)
+  tab.click("Add slide")
+  choose_path(tab, 2)
+  second = shown_path(tab)
+  tab.type("Bend", "20")
+  for label in ["Show slide 1", "Undo", "Redo"] { tab.click(label) }
+  expect shown_path(tab) == first and current_slide(tab) == "1"
+  tab.click("Undo")
+  tab.type("Bend", "100")
+  expect shown_path(tab) == second and second != first
+}
