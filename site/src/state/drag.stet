@@ -2,6 +2,7 @@
 // in the chart's.
 import ../rules/aim
 import ../rules/bending { Handle, Outcome, Pulled }
+import ../rules/choice { Choice }
 import ../rules/portrait { shot_at }
 import ../rules/scene { Scene }
 import ../rules/vector { Vector }
@@ -13,7 +14,7 @@ pub type Grip = ball | arrow | wall(Handle) | chart
 
 // The offset leads from the pointer to the middle of what it holds, so that nothing jumps. Each
 // move bends the wall afresh from how it was at the press, so a handle can be taken back.
-data Hold { grip: Grip, pointer: Int, before: Scene, offset: Vector = Vector {} }
+data Hold { grip: Grip, pointer: Int, before: Scene, choice: Choice, offset: Vector }
 
 var hold: Hold? = none
 
@@ -30,11 +31,15 @@ pub fn press_table(pointer: Int, point: Vector, reach: F64) {
   near = handles().filter(((_, place)) => place.distance_to(point) <= reach)
   if near.min_by(((grip, place)) => place.distance_to(point) + handicap(grip))
       is some((grip, place)) {
-    @hold = Hold { grip, pointer, before: setup.scene, offset: place - point }
+    take_hold(grip, pointer, offset: place - point)
   } else {
-    @hold = Hold { grip: :arrow, pointer, before: setup.scene }
+    take_hold(:arrow, pointer)
     move(pointer, point)
   }
+}
+
+fn take_hold(grip: Grip, pointer: Int, offset: Vector = Vector {}) {
+  @hold = Hold { grip, pointer, before: setup.scene, choice: setup.choice, offset }
 }
 
 // The ball is drawn over the wall's handles, so it wins a close call.
@@ -53,7 +58,7 @@ fn handles() -> List<(Grip, Vector)> {
 
 pub fn press_chart(pointer: Int, point: Vector) {
   if @hold is not none { return }
-  @hold = Hold { grip: :chart, pointer, before: setup.scene }
+  take_hold(:chart, pointer)
   move(pointer, point)
 }
 
@@ -111,5 +116,5 @@ pub fn let_go() { @hold = none }
 
 // Ends the drag, and puts everything back as it was.
 pub fn cancel() {
-  if @hold.take() is some(held) { setup.restore(held.before) }
+  if @hold.take() is some(held) { setup.restore(held.before, held.choice) }
 }

@@ -1,6 +1,7 @@
 // Undo and redo. A step ends when the scene comes to rest, so a drag or a held key makes just one.
 // A change to the talk, or showing a slide, is a step by itself.
 import extra/undo
+import ../rules/choice { Choice }
 import ../rules/scene { Scene }
 import ./drag
 import ./setup
@@ -8,10 +9,11 @@ import ./slides { Change }
 
 const rest = 400ms
 
-// The scene as it was at the end of a step, and what else that step did.
-data Step { scene: Scene, change: Change? = none }
+// The scene as it was at the end of a step, the path that was last chosen on it, and what else that
+// step did.
+data Step { scene: Scene, choice: Choice, change: Change? = none }
 
-var latest = Step { scene: setup.scene }
+var latest = Step { scene: setup.scene, choice: setup.choice }
 var steps = undo.History<Step>.new(max_steps: 200)
 
 // The slide whose caption the latest step is still taking keys for.
@@ -30,7 +32,16 @@ task watch {
 
 // Call this before a change that would wipe out a wall, since the wall may not have come to rest.
 pub fn end_step() {
-  if setup.scene != @latest.scene { push(Step { scene: setup.scene }) }
+  if setup.scene != @latest.scene { push(Step { scene: setup.scene, choice: setup.choice }) }
+  keep_choice()
+}
+
+// A choice of path belongs to the wall and the period, and isn't a step. So undoing a change to the
+// shot or the talk leaves it alone.
+pub fn keep_choice() {
+  if Scene { ..setup.scene, shot: @latest.scene.shot } == @latest.scene {
+    @latest.choice = setup.choice
+  }
 }
 
 fn push(step: Step) {
@@ -43,7 +54,12 @@ fn push(step: Step) {
 pub fn record(change: Change) {
   if change.before == change.after { return }
   end_step()
-  push(Step { scene: change.after.setting?.scene else setup.scene, change })
+  shown = change.after.setting
+  push(Step {
+    scene: shown?.scene else setup.scene,
+    choice: shown?.choice() else setup.choice,
+    change,
+  })
 }
 
 // The keys of one caption make one step, unless something else comes between them.
@@ -66,7 +82,9 @@ pub fn go_back() {
     slides.retake(change.after, change.before)
   }
 
-  setup.restore(@latest.scene)
+  // What a slide replaced comes back whole, and a setting has its path at just one Bend.
+  if undone?.before.setting is none { keep_choice() }
+  setup.restore(@latest.scene, @latest.choice)
 }
 
 pub fn go_forward() {
@@ -75,7 +93,8 @@ pub fn go_forward() {
     slides.retake(change.before, change.after)
   }
 
-  setup.restore(@latest.scene)
+  keep_choice()
+  setup.restore(@latest.scene, @latest.choice)
 }
 
 fn finish() {

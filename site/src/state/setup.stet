@@ -29,23 +29,18 @@ pub live wall = eased(@design, @bend)
 // The chosen path is in a catalog of its own, so that it's retraced whenever the wall moves.
 pub live pinned = @choice.retraced(@bend, @wall, @period)
 
-pub fn restore(scene: Scene) {
+pub fn restore(scene: Scene, choice: Choice) {
   dissolve.stop()
-  if scene.period != @period { @choice = Choice.unmade() }
-  if scene.design == @design {
-    @choice.follow(@design, scene.bend)
-  } else if @pinned.cycles.first() is some(cycle) {
-    @choice = Choice.of(scene.bend, followed(cycle.phases, [@wall, scene.wall()]))
-  }
-
-  @scene = scene
+  (@scene, @choice) = (scene, choice)
   @replacements += 1
 }
 
 pub fn choose(wall: Wall) {
   history.end_step()
-  if wall != @design { @choice = Choice.unmade() }
-  restore(Scene { ..@scene, design: wall, bend: 100 })
+
+  // Choosing the table that's already there only changes Bend.
+  if wall == @design { @choice.follow(wall, 100) } else { @choice = Choice.unmade() }
+  restore(Scene { ..@scene, design: wall, bend: 100 }, @choice)
 }
 
 // A handle has moved to make this wall, and `wall_at` gives the wall for each place on its way.
@@ -77,7 +72,10 @@ pub fn set_period(period: Period) {
   @scene.period = period
 }
 
-pub fn set_choice(choice: Choice) { @choice = choice }
+pub fn set_choice(choice: Choice) {
+  @choice = choice
+  history.keep_choice()
+}
 
 // Relaxes the wall into its ellipse, and then slowly brings its bends back.
 pub action dissolve() {

@@ -22,8 +22,7 @@ pub live setting = Setting {
 pub fn put(setting: Setting) {
   @showings += 1
   drag.let_go()
-  setup.restore(setting.scene)
-  setup.set_choice(setting.choice())
+  setup.restore(setting.scene, setting.choice())
   chart.set_frame(setting.frame)
   play.set_speed(setting.speed)
   play.set_preview(setting.preview)
