@@ -1,7 +1,7 @@
 import test_tabs { BrowserTab, css, wait }
 import ../helpers {
   add_slides, choose_path, chosen_shape, color_in, current_slide, drag, handle_at, open_paused,
-  shot_of,
+  shot_of, type_shot,
 }
 
 with test_tabs
@@ -127,4 +127,18 @@ test "presenting goes on if the current slide is deleted, and ends with the last
   other.click("Delete slide 1")
   other.click("Add slide")
   expect hall.is_enabled("Present")
+}
+
+test "a projector of 1,024 by 768 shows the figures beside both pictures" {
+  tab = open_paused()
+  tab.resize(1024, 768)
+  tab.click("Egg")
+  type_shot(tab, "55.5", "46")
+  for label in ["Twin", "Add slide", "Present", "Next bounce"] { tab.click(label) }
+  for figure in ["Bounce 1", "in 35.5°, out 35.5°", "Looks chaotic", css(".gap span")] {
+    expect tab.is_visible(figure)
+  }
+
+  expect tab.texts(css(".gap")) == ["Twin 0.0003 away"]
+  expect_all_in_window(tab, 1024, 768)
 }
