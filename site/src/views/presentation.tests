@@ -1,7 +1,7 @@
 import test_tabs { BrowserTab, css, wait }
 import ../helpers {
   add_slides, choose_path, chosen_shape, color_in, current_slide, drag, handle_at, open_paused,
-  shot_of, type_shot,
+  says_lost, shot_of, type_shot,
 }
 
 with test_tabs
@@ -141,4 +141,41 @@ test "a projector of 1,024 by 768 shows the figures beside both pictures" {
 
   expect tab.texts(css(".gap")) == ["Twin 0.0003 away"]
   expect_all_in_window(tab, 1024, 768)
+}
+
+// The wall and its marks can reach anywhere in the table's picture, so the figures keep out of it.
+fn expect_clear_figures(tab: BrowserTab, width: Int, height: Int) {
+  figures = tab.bounding_boxes(css(".readout > *"))
+  others = tab.bounding_boxes(css(".stage, .presentation :is(header, footer)"))
+  expect figures.size == 6
+  for index, figure in figures {
+    // That's the height of a line of 14-pixel text.
+    expect figure.height >= 18.0 and figure.width > figure.height
+    expect figure.x >= 0.0 and figure.x + figure.width <= F64(width)
+    expect figure.y >= 0.0 and figure.y + figure.height <= F64(height)
+    expect not (others + figures[..index]).any(other => other.overlaps(figure))
+  }
+}
+
+test "in any window of 1,024 by 768 or more, the figures are clear and don't move the table" {
+  set_time_limit(120s)
+  tab = open_paused("/?scene=pebble~100~0.3~140~4")
+  choose_path(tab, 2)
+  type_shot(tab, "30", "140")
+  tab.click("Add slide")
+  tab.paste("Caption of slide 1", "Wide words ".repeat(9))
+  tab.type("Layout of slide 1", each("Both", "Table"))
+  tab.click("Present")
+  for (width, height) in [(1024, 768), (1240, 768), (1920, 1080), (3440, 768), (1024, 1366)] {
+    tab.resize(width, height)
+    tab.press_in("Shoot again", "enter")
+    table = tab.bounding_box(css("#table"))
+    for key in ["t", "n"] { tab.press(key) }
+    expect_clear_figures(tab, width, height)
+    expect_all_in_window(tab, width, height)
+    tab.type("Bend", "50")
+    expect says_lost(tab) and tab.bounding_box(css("#table")) == table
+    tab.press_in("Shoot again", "t")
+    tab.type("Bend", "100")
+  }
 }
