@@ -13,12 +13,31 @@ header { display: flex; align-items: baseline; justify-content: space-between; g
 .place { margin: 0; color: var(--muted-foreground); font-variant-numeric: tabular-nums; line-height: 1.15; white-space: nowrap }
 
 /* The pictures keep their shape. Two go side by side or one above the other, whichever is larger. */
-.pictures { display: flex; flex-wrap: wrap; place-content: center; gap: 12px; container-type: size }
-.figure { width: min(100cqw, 150cqh); container-type: inline-size }
-.has-both .figure { width: max(min(50cqw - 6.5px, 150cqh), min(100cqw, 75cqh - 9px)) }
+.pictures { --strip: 0; display: flex; flex-wrap: wrap; place-content: center; gap: 12px; container-type: size }
+.figure { --fitted: calc(100cqh / (2 / 3 + var(--strip))); width: min(100cqw, var(--fitted)); container-type: inline-size }
+.has-both .figure { width: max(min(50cqw - 6.5px, var(--fitted)), min(100cqw, (100cqh - 12px) / (4 / 3 + var(--strip)))) }
 
-.figure :global(.readout) { font-size: 2cqw }
-.figure :global(.readout strong) { font-size: 1.2em }
+/* A wall can reach the table's corners, so its figures have a strip below it. That's this share of
+   the table's width, whichever of them are showing, so the table never moves. */
+.has-table { --strip: 0.07 }
+.has-both { --strip: 0.1 }
+.figure :global(.table) { display: grid; grid-template-columns: 11fr 16fr 7fr }
+.figure :global(.stage) { grid-column: 1 / -1 }
+.figure :global(.readout strong) { font-size: 1.15em }
+
+.figure :global(.readout) {
+  position: static;
+  display: grid;
+  place-content: start;
+  gap: 0;
+  min-width: 0;
+  height: calc(var(--strip) * 100cqw);
+  padding: 0.5em 0 0;
+  font-size: calc(var(--strip) * 29cqw);
+  white-space: nowrap;
+}
+
+.figure :global(.readout.gap) { justify-content: end }
 
 /* A path can be lost during a drag, so its line keeps its room, or the table would move. */
 footer { display: flex; align-items: center; gap: 4px 24px }
@@ -37,7 +56,11 @@ nav { display: flex; gap: 4px; margin-left: auto }
   .facts { align-content: end; min-height: 2lh; white-space: normal }
 }
 
-/* A small table has no room for figures in its corners, and here there's none below it. */
+/* On a smaller table, the figures would be too small to read. */
 @container (width < 560px) {
-  .figure :global(.readout) { display: none }
+  .pictures:not(.has-both) :global(.readout) { display: none }
+}
+
+@container (width < 420px) {
+  .has-both .figure :global(.readout) { display: none }
 }

@@ -20,7 +20,7 @@ pub view Presentation(layout: Layout) {
       <h1 class="caption">{slides.current?.caption else ""}</h1>
       <p class="place">"{@number} / {slides.entries.size}"</p>
     </header>
-    <div class="pictures" class.has-both={layout == :both}>
+    <div class="pictures" class.has-table={layout != :chart_only} class.has-both={layout == :both}>
       if layout != :chart_only { <div class="figure"><Table/></div> }
       if layout != :table_only { <div class="figure"><Chart/></div> }
     </div>
