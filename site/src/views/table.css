@@ -1,5 +1,5 @@
 .table { position: relative }
-.corner { position: absolute; top: 10px; right: 14px; margin: 0; border-radius: 4px; background: var(--slate); line-height: 1.3; text-align: right; pointer-events: none }
+.corner { position: absolute; top: 10px; right: 14px; margin: 0; line-height: 1.3; text-align: right; pointer-events: none }
 .corner :global(strong) { display: block }
 
 .cloth { fill: var(--cloth); filter: drop-shadow(0 6px 28px #1fbf9a22) }
@@ -10,3 +10,9 @@
 
 #table { cursor: crosshair; touch-action: none }
 #table.is-held { cursor: grabbing }
+
+/* A small table has no room in its corners. */
+@container (width < 560px) {
+  .corner { position: static; padding-inline: 14px; text-align: left }
+  .corner :global(strong) { display: inline }
+}
