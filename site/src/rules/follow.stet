@@ -11,20 +11,26 @@ import ./matrix { largest }
 import ./polygon { slopes_of_length }
 import ./wall { Wall }
 
-// These are distances that a handle goes.
+// These are distances that a handle goes. Two paths that can't be told apart in a short part have
+// met. Near an ellipse, even that can move a path a long way, so there are shorter ones.
 const longest_part = 0.005
-const shortest_part = 1e-8
-const leaps = [1e-8, 1e-7, 1e-6, 1e-5]
+const short_part = 1e-8
+const shortest_part = 1e-13
+const leaps = [1e-7, 1e-6, 1e-5]
 
 // A path that takes more is given up, so that it can't hold up the page.
 const most_parts = 2000
 
-// How far a corner's phase may go in one part, and in a leap. A pixel is about 0.004.
+// How far a corner's phase may go in one part, where paths meet, and in one step of Newton's
+// method. A pixel is about 0.004.
 const stride = 0.01
 const junction = 0.003
+const longest_slide = 0.03
 
-// Rounding alone can leave a slope of nearly this much.
+// Rounding alone can leave a slope of nearly the first. Paths that differ by no more than the
+// second are neutral.
 const no_slope = 1e-14
+const slight_slope = 1e-11
 
 // The path's phases on the last of these walls, if it starts on the first and the wall moves
 // straight from each to the next. It's none if the path ceases to exist, or can't be followed with
@@ -45,12 +51,13 @@ fn followed_straight(start: [F64], from: Handles, to: Handles) -> List<F64>? {
   var done = 0.0, part = longest_part
   for _ in 0..most_parts {
     if done >= distance { return here.phases }
-    if here.stepped(curve_between(from, to, (done + part) / distance)) is some(there) {
+    ahead = curve_between(from, to, (done + part) / distance)
+    if here.stepped(ahead, part <= short_part) is some(there) {
       (here, done, part) = (there, done + part, min(2.0 * part, longest_part))
     } else if part > shortest_part {
       part = min(part, distance - done) / 4.0
     } else {
-      // It has met another path. If they merge or split, there's still a path here just afterward.
+      // Where several paths meet, Newton's method may only work again a little further on.
       landings = leaps.filter_map(leap => {
         (try here.settled(curve_between(from, to, (done + leap) / distance), junction), done + leap)
       })
@@ -75,9 +82,10 @@ fn Footing.on(curve: Curve, phases: [F64]) -> Footing? {
   Footing { curve, phases, stiffnesses: modes.map(mode => mode.value), loosest: loosest.vector }
 }
 
-// The same path on a nearby curve, if there's no doubt that it's the same.
-fn Footing.stepped(self, curve: Curve) -> Footing? {
+// The same path on a nearby curve, or after a short part, one that it merges or splits into.
+fn Footing.stepped(self, curve: Curve, is_short: Bool) -> Footing? {
   if @settled(curve, stride) is some(there) and there.is_as_stiff_as(self) { return there }
+  if is_short and @settled(curve, junction) is some(there) { return there }
 
   // One path stands for its whole family, so it slides to one of those that the family splits into.
   if @is_in_family() { @settled(curve, pi) } else { none }
@@ -91,12 +99,17 @@ fn Footing.is_as_stiff_as(self, other: Footing) -> Bool {
   true
 }
 
-// Whether it can slide either way and still all but close, as on a wall that's nearly an ellipse.
+// Whether it can slide a long way and still all but close, as on a wall that's nearly an ellipse.
+// Any path can slide a little way, just as it ceases to exist.
 fn Footing.is_in_family(self) -> Bool {
-  [-stride, stride].all(amount => {
-    Balance.near(@curve, slid(@phases, @loosest, amount), @loosest) is some(beside)
-      and beside.slope.abs() < 1000.0 * no_slope
-  })
+  var phases = copy @phases, way = copy @loosest
+  for _ in 0..10 {
+    beside = Balance.near(@curve, slid(phases, way, longest_slide), way) else return false
+    if not (beside.slope.abs() < slight_slope) { return false }
+    (phases, way) = (beside.phases, beside.way)
+  }
+
+  true
 }
 
 // Finds a path on this curve by Newton's method, unless a corner would go further than `reach`.
@@ -108,7 +121,7 @@ fn Footing.settled(self, curve: Curve, reach: F64) -> Footing? {
   for _ in 0..200 {
     if largest(slid(balance.phases, @phases, -1.0)) > reach { return none }
     if balance.slope.abs() < no_slope { return Footing.on(curve, balance.phases) }
-    amount = (-sign * balance.slope / balance.stiffness.abs()).clamp(-3.0 * stride, 3.0 * stride)
+    amount = (-sign * balance.slope / balance.stiffness.abs()).clamp(-longest_slide, longest_slide)
     balance = try Balance.near(curve, slid(balance.phases, balance.way, amount), balance.way)
   }
 

@@ -157,3 +157,16 @@ test "an ellipse's long axis is followed to the egg's" {
   expect listed_after(axis, [ellipse, Shape.egg.wall()]).map(cycle => cycle.length().to_fixed(9))
     == ["5.360000000"]
 }
+
+// Such a wall's many paths are barely held in place, so the first millionth of a step moves them
+// all. Most cease in pairs, and a lopsided step merges none.
+test "on a wall that's nearly a circle, a handle's step leaves just the paths that carry on" {
+  (shape, bend, period) =
+    each((Shape.cushion, 1, 3), (Shape.cushion, 4, 5), (Shape.plectrum, 8, 11))
+  from = eased(shape.wall(), bend)
+  to = pull(from, 1, from.handles[1] + Vector { x: 0.019, y: 0.005 }).wall
+  labeled = search(Catalog(from, period)).cycles.filter(cycle => cycle.stability() != :neutral)
+  ends = labeled.flat_map(cycle => listed_after(cycle, [from, to]))
+  expect ends.all(end => ends.count(other => is_same_path(other.points, end.points)) == 1)
+  for cycle in labeled { expect ends.count(end => end.turns() == cycle.turns()) >= 2 }
+}
