@@ -7,6 +7,7 @@
 import math { pi, tau }
 import ./bending { between, distance_between }
 import ./curve { Curve, Handles }
+import ./cycle { is_repeat }
 import ./matrix { largest }
 import ./polygon { slopes_of_length }
 import ./wall { Wall }
@@ -39,6 +40,9 @@ pub fn followed(start: [F64], walls: [Wall]) -> List<F64>? {
   var phases: List<F64> = start
   for index in 1..walls.size {
     phases = try followed_straight(phases, walls[index - 1].handles, walls[index].handles)
+
+    // What later splits off from a shorter path, repeated, has nothing to do with this one.
+    if is_repeat(phases.map(phase => walls[index].curve.at(phase).point)) { return none }
   }
 
   phases

@@ -170,3 +170,13 @@ test "on a wall that's nearly a circle, a handle's step leaves just the paths th
   expect ends.all(end => ends.count(other => is_same_path(other.points, end.points)) == 1)
   for cycle in labeled { expect ends.count(end => end.turns() == cycle.turns()) >= 2 }
 }
+
+test "a path that merges into a shorter one, repeated, has ceased" {
+  plectrum = Shape.plectrum.wall()
+  bow_ties = search(Catalog(plectrum, 4)).cycles.filter(cycle => cycle.turns() == 2)
+  expect bow_ties.size == 9
+  for cycle in bow_ties {
+    expect listed_after(cycle, [plectrum, eased(plectrum, 85)]).size == 1
+    expect followed(cycle.phases, [plectrum, eased(plectrum, 84)]) is none
+  }
+}
