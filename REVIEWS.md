@@ -1,5 +1,7 @@
 # Reviews
 
+The five bugs below have since been fixed, and so have the missing figures at 1,024 by 768. The other points for the owner stand.
+
 ## 2027-01-09, of commit 3234018
 
 ### Bugs
