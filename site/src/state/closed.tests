@@ -2,7 +2,7 @@ import random
 import test_tabs { BrowserTab, css, wait }
 import ../helpers {
   choose_path, chosen_path, chosen_shape, corners_of, current_slide, eggs_path, handle_at,
-  listed_paths, open_paused, open_with_path, press_on_handle, says_lost,
+  listed_paths, open_paused, open_with_path, press_on_handle, says_lost, shot_of,
 }
 
 with test_tabs
@@ -240,4 +240,80 @@ test "undoing a showing brings back a path's whole course, and redoing it brings
   tab.click("Undo")
   tab.type("Bend", "100")
   expect shown_path(tab) == second and second != first
+}
+
+const pebbles_path = "Stable length 6.452, 0.8500"
+
+// Presses a control, and lets the page rest so that the change is a step by itself.
+fn click_and_rest(tab: BrowserTab, label: Str) {
+  tab.click(label)
+  wait(1s)
+}
+
+fn lose_pebbles_path() -> BrowserTab {
+  tab = open_with_path("pebble", 4, 2)
+  expect chosen_path(tab) == pebbles_path
+  expect bend_to(tab, 60) == "" and says_lost(tab)
+  wait(1s)
+  tab
+}
+
+test "choosing the table that's already there brings back a path that Bend lost" {
+  tab = lose_pebbles_path()
+  click_and_rest(tab, "Pebble")
+  expect tab.value("Bend") == "100" and chosen_path(tab) == pebbles_path and not says_lost(tab)
+}
+
+test "a slide that's added while the path is lost has no path, at any Bend" {
+  tab = lose_pebbles_path()
+  click_and_rest(tab, "Add slide")
+  expect current_slide(tab) == "1"
+  expect bend_to(tab, 100) == pebbles_path and current_slide(tab) == "1 changed"
+  wait(1s)
+  click_and_rest(tab, "Show slide 1")
+  expect chosen_path(tab) == "" and not says_lost(tab)
+  expect bend_to(tab, 100) == "" and not says_lost(tab)
+}
+
+test "undoing the shot along a path leaves that path chosen" {
+  tab = open_with_path("cushion", 4, 1)
+  expect shot_of(tab).0 == 0.0
+  choose_path(tab, 2)
+  wait(1s)
+  expect chosen_path(tab) == "Unstable length 6.664, 377.1429" and shot_of(tab).0 == 12.5
+  click_and_rest(tab, "Undo")
+  expect chosen_path(tab) == "Unstable length 6.664, 377.1429" and shot_of(tab).0 == 0.0
+}
+
+test "Undo brings back the notice of a lost path, and then the path" {
+  tab = open_with_path("egg", 4, 1)
+  press_on_handle(tab, 3, "down")
+  wait(1s)
+  expect says_lost(tab)
+  click_and_rest(tab, "5 bounces")
+  expect not says_lost(tab)
+  click_and_rest(tab, "Undo")
+  expect tab.texts(css(".periods [aria-pressed=true]")) == ["4"] and says_lost(tab)
+  click_and_rest(tab, "Undo")
+  expect chosen_shape(tab) == "Egg" and chosen_path(tab) == eggs_path and not says_lost(tab)
+}
+
+test "a handle takes the path on from an eased wall, and Undo brings back its course at each Bend" {
+  tab = open_with_path("cushion", 4, 1)
+  expect bend_to(tab, 40) == "Stable length 6.363, -1.7155"
+  wait(1s)
+  press_on_handle(tab, 1, "right")
+  wait(1s)
+  expect tab.value("Bend") == "100" and chosen_path(tab) == "Unstable length 6.391, -2.0227"
+  click_and_rest(tab, "Undo")
+  expect tab.value("Bend") == "40" and chosen_path(tab) == "Stable length 6.363, -1.7155"
+  expect bend_to(tab, 100) == cushions_square
+}
+
+test "an ellipse's long axis stays chosen as the ellipse is stretched" {
+  tab = open_with_path("ellipse", 2, 2)
+  expect chosen_path(tab) == "Unstable length 6.000, 47.0000"
+  press_on_handle(tab, 1, "shift+right")
+  wait(1s)
+  expect chosen_path(tab) == "Unstable length 6.040, 48.7001" and tab.is_visible("Orderly")
 }

@@ -134,3 +134,18 @@ test "Undo and Redo retrace any run of moves, a step at a time" {
     expect all_of(tab) == state
   }
 }
+
+test "Undo goes back 200 steps, and no further" {
+  set_time_limit(120s)
+  tab = open_paused()
+  for count in 0..205 {
+    tab.click(if count % 2 == 0 { "Ellipse" } else { "Circle" })
+  }
+
+  for _ in 0..200 {
+    expect tab.is_enabled("Undo")
+    tab.click("Undo")
+  }
+
+  expect tab.is_disabled("Undo") and chosen_shape(tab) == "Ellipse"
+}

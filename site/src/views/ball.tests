@@ -1,5 +1,8 @@
 import test_tabs { BrowserTab, css, open_blank_tab, open_tab, wait }
-import ../helpers { ball_at, center_of, color_in, corners_of, number_in, open_circle, type_shot }
+import ../helpers {
+  ball_at, center_of, chosen_path, color_in, corners_of, number_in, open_circle, open_with_path,
+  type_shot,
+}
 import ../rules/bounce { Shot }
 import ../rules/hard_walls { awkward_links }
 import ../rules/shapes { Shape }
@@ -170,4 +173,11 @@ test "the verdict gives the doubling time of this very shot" {
   bounces = Sensitivity.along(path).bounces_to_double().to_fixed(1)
   tab = open_tab("/?scene=egg~100~0.1~70~3")
   expect tab.texts(css(".verdict")) == ["Looks chaotic errors double in {bounces} bounces"]
+}
+
+test "a weakly unstable path can look orderly" {
+  tab = open_with_path("plectrum", 4, 14)
+  expect chosen_path(tab) == "Unstable length 8.334, 2.0166"
+  expect tab.has_text(css(".account"), "grows by 13.74% on every lap")
+  expect tab.is_visible("Looks orderly")
 }
