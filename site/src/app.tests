@@ -1,5 +1,5 @@
 import test_tabs { css, open_tab, role, wait }
-import ./helpers { add_slides, drag, handle_at }
+import ./helpers { add_slides, choose_path, drag, drag_and_hold, handle_at }
 
 test "the page has its title" with test_tabs {
   tab = open_tab("/")
@@ -28,9 +28,7 @@ test "the keys play the ball, but not from inside a field" with test_tabs {
 
 test "Escape or Undo in the middle of a drag ends it, and puts the wall back" with test_tabs {
   tab = open_tab("/?scene=circle~100~0.3~60~3")
-  tab.point_at(css("#table"), 590.0, 260.0)
-  tab.pointer_down()
-  tab.point_at(css("#table"), 620.0, 260.0)
+  drag_and_hold(tab, "#table", (590.0, 260.0), (620.0, 260.0))
   tab.press(each("escape", "ctrl+z"))
   tab.point_at(css("#table"), 630.0, 260.0)
   tab.pointer_up()
@@ -71,8 +69,7 @@ test "the keyboard brings up the twin's tip, as the mouse does" with test_tabs {
 
 test "every tip is on something that the keyboard can reach" with test_tabs {
   tab = open_tab("/?scene={each("egg", "ellipse")}~100~0.3~60~2")
-  wait(100ms)
-  tab.click(css(".cards li:nth-of-type(1) .path"))
+  choose_path(tab, 1)
   control = ":is(button, input, select, [tabindex='0'])"
   expect tab.count(css("[data-tip]")) > 10
   expect tab.texts(css("[data-tip]:not({control}, :has({control}[data-tip]:enabled))")).is_empty()

@@ -1,24 +1,31 @@
 import random
 import test_tabs { BrowserTab, css, wait }
 import ../helpers {
-  choose_path, chosen_path, chosen_shape, corners_of, current_slide, eggs_path, handle_at,
-  listed_paths, open_paused, open_with_path, press_on_handle, says_lost, shot_of,
+  card, choose_path, chosen_path, chosen_period, chosen_shape, current_slide, drag_and_hold_handle,
+  drag_handle, listed_paths, open_table, open_with_path, press_on_handle, route, says_lost, shot_of,
+  trace_of,
 }
 
 with test_tabs
 
-fn route(tab: BrowserTab) -> List<(F64, F64)> {
-  corners_of(tab, "#table .route").map(corner => (corner.x, corner.y)).sorted()
+// Three paths of four bounces, as `chosen_path` gives them.
+const cushions_square = "Stable length 6.234, 1.7786"
+const eggs_path = "Stable length 6.855, 1.5789"
+const pebbles_path = "Stable length 6.452, 0.8500"
+
+fn path_at_bend(tab: BrowserTab, percent: Int) -> Text {
+  tab.type("Bend", "{percent}")
+  chosen_path(tab)
 }
 
 test "the chosen path follows a handle's step, and follows it back" {
   tab = open_with_path("egg", 4, 1)
-  first = route(tab)
+  first = route(tab).sorted()
   expect chosen_path(tab) == eggs_path
   press_on_handle(tab, 1, "left")
   expect chosen_path(tab) == "Stable length 6.828, 1.3163" and not says_lost(tab)
   press_on_handle(tab, 1, "right")
-  expect chosen_path(tab) == eggs_path and route(tab) == first
+  expect chosen_path(tab) == eggs_path and route(tab).sorted() == first
 }
 
 test "Bend takes the chosen path to one place, at once or 1% at a time" {
@@ -62,29 +69,23 @@ test "another table or number of bounces simply leaves none chosen" {
 }
 
 test "a card that's pressed during a search is followed from a bent wall, but not another table" {
-  tab = open_paused("/?scene=egg~100~0.555~45~4")
+  tab = open_table("egg", 4)
   for expected in ["Stable length 6.828, 1.3163", ""] {
-    _ = listed_paths(tab)
     if expected == "" { tab.click("Pebble") } else { press_on_handle(tab, 1, "left") }
     expect tab.attribute(css(".gallery"), "aria-busy") == "true"
-    tab.click(css(".cards li:nth-of-type(1) .path"))
+    tab.click(card(1))
     expect chosen_path(tab) == expected and not says_lost(tab)
   }
 }
 
-fn bend_to(tab: BrowserTab, percent: Int) -> Text {
-  tab.type("Bend", "{percent}")
-  chosen_path(tab)
-}
-
 test "a triangle stays chosen at a Bend of 0%, and comes back as itself" {
   tab = open_with_path("cushion", 3, each(1, 3))
-  (first, corners) = (chosen_path(tab), route(tab))
+  (first, corners) = (chosen_path(tab), route(tab).sorted())
   expect first.starts_with("Unstable length 5.939")
-  expect bend_to(tab, 1) == "Stable length 5.924, 1.999996"
-  expect bend_to(tab, 0) == "Neutral length 5.924, 2.0000"
-  expect bend_to(tab, 1) == "Stable length 5.924, 1.999996"
-  expect bend_to(tab, 100) == first and route(tab) == corners
+  expect path_at_bend(tab, 1) == "Stable length 5.924, 1.999996"
+  expect path_at_bend(tab, 0) == "Neutral length 5.924, 2.0000"
+  expect path_at_bend(tab, 1) == "Stable length 5.924, 1.999996"
+  expect path_at_bend(tab, 100) == first and route(tab).sorted() == corners
 }
 
 test "Order to chaos brings back the very path that a slide had" {
@@ -95,22 +96,22 @@ test "Order to chaos brings back the very path that a slide had" {
   )
 
   tab = open_with_path(shape, period, place)
-  corners = route(tab)
+  corners = route(tab).sorted()
   for label in ["Add slide", "Present"] { tab.click(label) }
   tab.press("o")
   expect tab.has_text(css(".facts"), "Neutral")
   wait(14s)
-  expect tab.value("Bend") == "100" and route(tab) == corners
+  expect tab.value("Bend") == "100" and route(tab).sorted() == corners
   tab.press("escape")
   expect chosen_path(tab) == expected and current_slide(tab) == "1"
 }
 
 test "a path that ceased on the way down comes back on the way up" {
   tab = open_with_path("pebble", 4, 2)
-  (first, last) = (chosen_path(tab), bend_to(tab, 67))
-  expect bend_to(tab, 0) == "" and says_lost(tab)
-  expect bend_to(tab, 67) == last and not says_lost(tab)
-  expect bend_to(tab, 100) == first
+  (first, last) = (chosen_path(tab), path_at_bend(tab, 67))
+  expect path_at_bend(tab, 0) == "" and says_lost(tab)
+  expect path_at_bend(tab, 67) == last and not says_lost(tab)
+  expect path_at_bend(tab, 100) == first
 }
 
 // The chosen path's corners and its trace, or else what the page says.
@@ -118,7 +119,7 @@ fn shown_path(tab: BrowserTab) -> Text {
   if says_lost(tab) {
     "lost"
   } else {
-    "{route(tab).map(((x, y)) => "{x},{y}").join(" ")} {tab.texts(css("dd"))[1]}"
+    "{route(tab).sorted().map(((x, y)) => "{x},{y}").join(" ")} {trace_of(tab)}"
   }
 }
 
@@ -127,9 +128,9 @@ test "while only Bend changes, each Bend always has the same path" {
   (shape, period) = each(("racetrack", 4), ("racetrack", 6), ("cushion", 5), ("plectrum", 7))
   var dice = random.new(period)
   bends = [0, 1, 30, 55, 80, 100]
-  tab = open_paused("/?scene={shape}~100~0.555~45~{period}")
+  tab = open_table(shape, period)
   for home in [100, 80, 0] {
-    _ = bend_to(tab, home)
+    _ = path_at_bend(tab, home)
     place = 1 + dice.below(tab.count(css(".path")))
     choose_path(tab, place)
     if chosen_path(tab) == "" { choose_path(tab, place) }
@@ -142,27 +143,16 @@ test "while only Bend changes, each Bend always has the same path" {
   }
 }
 
-const cushions_square = "Stable length 6.234, 1.7786"
-
-// Takes hold of the top handle and moves it, without letting go.
-fn hold_top_handle(tab: BrowserTab, right: F64, down: F64) {
-  (x, y) = handle_at(tab, 3)
-  tab.point_at(css("#table"), F64(x), F64(y))
-  tab.pointer_down()
-  tab.point_at(css("#table"), F64(x) + right, F64(y) + down)
-}
-
 test "giving up a drag, undoing it or redoing it brings back that wall's path" {
   tab = open_with_path("cushion", 4, 1)
   tab.click("Add slide")
-  hold_top_handle(tab, 35.0, 0.0)
+  drag_and_hold_handle(tab, 3, 35.0, 0.0)
   moved = chosen_path(tab)
   expect moved.starts_with("Stable length 6.230") and current_slide(tab) == "1 changed"
   tab.press("escape")
   tab.pointer_up()
   expect chosen_path(tab) == cushions_square and current_slide(tab) == "1"
-  hold_top_handle(tab, 35.0, 0.0)
-  tab.pointer_up()
+  drag_handle(tab, 3, 35.0, 0.0)
   tab.click("Undo")
   expect chosen_path(tab) == cushions_square and current_slide(tab) == "1"
   tab.click("Redo")
@@ -172,7 +162,7 @@ test "giving up a drag, undoing it or redoing it brings back that wall's path" {
 test "Escape brings back a path that ceased during the drag" {
   tab = open_with_path("egg", 4, 1)
   tab.click("Add slide")
-  hold_top_handle(tab, 0.0, 30.0)
+  drag_and_hold_handle(tab, 3, 0.0, 30.0)
   expect says_lost(tab)
   tab.press("escape")
   expect chosen_path(tab) == eggs_path and current_slide(tab) == "1" and not says_lost(tab)
@@ -242,8 +232,6 @@ test "undoing a showing brings back a path's whole course, and redoing it brings
   expect shown_path(tab) == second and second != first
 }
 
-const pebbles_path = "Stable length 6.452, 0.8500"
-
 // Presses a control, and lets the page rest so that the change is a step by itself.
 fn click_and_rest(tab: BrowserTab, label: Str) {
   tab.click(label)
@@ -253,7 +241,7 @@ fn click_and_rest(tab: BrowserTab, label: Str) {
 fn lose_pebbles_path() -> BrowserTab {
   tab = open_with_path("pebble", 4, 2)
   expect chosen_path(tab) == pebbles_path
-  expect bend_to(tab, 60) == "" and says_lost(tab)
+  expect path_at_bend(tab, 60) == "" and says_lost(tab)
   wait(1s)
   tab
 }
@@ -268,11 +256,11 @@ test "a slide that's added while the path is lost has no path, at any Bend" {
   tab = lose_pebbles_path()
   click_and_rest(tab, "Add slide")
   expect current_slide(tab) == "1"
-  expect bend_to(tab, 100) == pebbles_path and current_slide(tab) == "1 changed"
+  expect path_at_bend(tab, 100) == pebbles_path and current_slide(tab) == "1 changed"
   wait(1s)
   click_and_rest(tab, "Show slide 1")
   expect chosen_path(tab) == "" and not says_lost(tab)
-  expect bend_to(tab, 100) == "" and not says_lost(tab)
+  expect path_at_bend(tab, 100) == "" and not says_lost(tab)
 }
 
 test "undoing the shot along a path leaves that path chosen" {
@@ -293,21 +281,21 @@ test "Undo brings back the notice of a lost path, and then the path" {
   click_and_rest(tab, "5 bounces")
   expect not says_lost(tab)
   click_and_rest(tab, "Undo")
-  expect tab.texts(css(".periods [aria-pressed=true]")) == ["4"] and says_lost(tab)
+  expect chosen_period(tab) == "4" and says_lost(tab)
   click_and_rest(tab, "Undo")
   expect chosen_shape(tab) == "Egg" and chosen_path(tab) == eggs_path and not says_lost(tab)
 }
 
 test "a handle takes the path on from an eased wall, and Undo brings back its course at each Bend" {
   tab = open_with_path("cushion", 4, 1)
-  expect bend_to(tab, 40) == "Stable length 6.363, -1.7155"
+  expect path_at_bend(tab, 40) == "Stable length 6.363, -1.7155"
   wait(1s)
   press_on_handle(tab, 1, "right")
   wait(1s)
   expect tab.value("Bend") == "100" and chosen_path(tab) == "Unstable length 6.391, -2.0227"
   click_and_rest(tab, "Undo")
   expect tab.value("Bend") == "40" and chosen_path(tab) == "Stable length 6.363, -1.7155"
-  expect bend_to(tab, 100) == cushions_square
+  expect path_at_bend(tab, 100) == cushions_square
 }
 
 test "an ellipse's long axis stays chosen as the ellipse is stretched" {

@@ -1,9 +1,9 @@
 import test_tabs { BrowserTab, css, wait }
 import ../helpers {
-  add_nudged_slide, add_slides, captions, center_of, chosen_shape, current_slide, listed_paths,
-  open_paused, type_shot,
+  add_nudged_slide, add_slides, ball_at, captions, chosen_shape, current_slide, linked_scene,
+  open_paused, press_on_handle, pressed_cards, type_shot, wait_for_search,
 }
-import ../rules/bounce { Bounce, Shot }
+import ../rules/bounce { Bounce }
 import ../rules/catalog { Catalog }
 import ../rules/cycle { Cycle, is_same_path }
 import ../rules/follow { followed }
@@ -28,14 +28,14 @@ fn open_file(tab: BrowserTab, contents: [u8]) {
 
 fn bounces_from_address(tab: BrowserTab) -> List<Bounce> {
   wait(500ms)
-  scene = Scene.read(tab.address().cut('=').1 else "") else panic("the address is damaged")
+  scene = linked_scene(tab)
   scene.shot.start(scene.wall()).path(scene.wall(), 2000)
 }
 
 // By then, chaos has made a pixel of an error in the last digit.
 fn ball_after_80_bounces(tab: BrowserTab) -> (Int, Int) {
   for _ in 0..80 { tab.press_in("Guide", "n") }
-  center_of(tab, css(".first .ball"))
+  ball_at(tab)
 }
 
 test "a file brings a caption and a chaotic shot to another browser, to the last digit" {
@@ -44,7 +44,7 @@ test "a file brings a caption and a chaotic shot to another browser, to the last
   home = open_paused()
   expect home.is_disabled("Save talk")
   home.click("Racetrack")
-  home.press_in("Handle 1, which the arrow keys move", "up")
+  press_on_handle(home, 1, "up")
   type_shot(home, "55.5", "45")
   home.click("Add slide")
   home.type("Caption of slide 1", caption)
@@ -121,10 +121,10 @@ test "a slide's path gets a card, though the last search of its wall missed it" 
   slide.setting.scene = scene
   slide.setting.path = missed.phases
   tab = open_paused("/?scene={scene.code()}")
-  wait(100ms)
+  wait_for_search()
   open_file(tab, text_of([slide]))
   tab.click(css(".more"))
-  expect tab.count(css(".path[aria-pressed=true]")) == 1
+  expect pressed_cards(tab).size == 1
 }
 
 // Its walls are the slowest to check, and each has a path of the most bounces to retrace.

@@ -1,7 +1,8 @@
 import random
-import test_tabs { BrowserTab, css, wait }
+import test_tabs { BrowserTab, css }
 import ../helpers {
-  add_nudged_slide, add_slides, captions, chosen_shape, current_slide, drag, handle_at, open_paused,
+  add_nudged_slide, add_slides, captions, chosen_shape, current_slide, drag_handle, handle_at,
+  open_paused, trace_of,
 }
 
 with test_tabs
@@ -26,7 +27,7 @@ test "Undo takes back a deletion and a move, and a wall that a slide replaced" {
   expect captions(tab) == "Egg Again Pebble Circle" and current_slide(tab) == "2"
 
   (pictures, (x, y)) = (slide_pictures(tab), handle_at(tab, 1))
-  drag(tab, "#table", (F64(x), F64(y)), (F64(x) - 9.0, F64(y)))
+  drag_handle(tab, 1, -9.0, 0.0)
   tab.click("Show slide 4")
   tab.click("Undo")
   expect handle_at(tab, 1) == (x - 9, y) and current_slide(tab) == "2 changed"
@@ -44,7 +45,7 @@ test "undoing a showing brings back the path, the zoom and the twin that it repl
   tab.click("Show slide 1")
   expect not tab.is_checked("Twin") and tab.is_disabled("Zoom out")
   tab.click("Undo")
-  expect current_slide(tab) == "2" and tab.texts(css("dd"))[1] == "1.7786"
+  expect current_slide(tab) == "2" and trace_of(tab) == "1.7786"
   expect tab.is_checked("Twin") and tab.is_enabled("Zoom out")
   tab.click("Redo")
   expect current_slide(tab) == "1" and tab.count(css(".chosen")) == 0

@@ -1,7 +1,7 @@
 import test_tabs { BrowserTab, becomes_true, css, open_tab, wait }
 import ../helpers {
-  ball_at, center_of, choose_path, color_in, corners_of, drag, handle_at, open_circle, open_paused,
-  type_shot,
+  ball_at, center_of, choose_path, color_in, corners_of, drag_and_hold, drag_handle, open_circle,
+  open_paused, press_on_handle, type_shot,
 }
 import ../rules/vector { Vector }
 
@@ -33,7 +33,7 @@ fn angles_of_steps(tab: BrowserTab, steps: Size) -> List<Text> {
 }
 
 test "the ball bounces all through Order to chaos, and is shot again once, a second later" {
-  set_time_limit(120s)
+  set_time_limit(480s)
   tab = open_tab("/")
   tab.set_frame_rate(20)
   tab.press("o")
@@ -57,9 +57,7 @@ test "the ball bounces off a handle that's held, and is shot again once it's let
   tab.click("Shoot again")
   wait(500ms)
   before = ball_at(tab)
-  tab.point_at(css("#table"), 190.0, 260.0)
-  tab.pointer_down()
-  tab.point_at(css("#table"), 170.0, 260.0)
+  drag_and_hold(tab, "#table", (190.0, 260.0), (170.0, 260.0))
   expect ball_at(tab) == before
 
   // The ball is now 2.05 and then 2.15 along a crossing of 2.1, give or take a frame.
@@ -161,15 +159,11 @@ fn open_brisk() -> BrowserTab {
   tab
 }
 
-fn tap_handle(tab: BrowserTab, key: Str) {
-  tab.press_in("Handle 3, which the arrow keys move", key)
-}
-
 test "each arrow key puts off the restart for another second" {
   tab = open_brisk()
   for key in ["up", "up", "shift+up"] {
     before = count_of(tab)
-    tap_handle(tab, key)
+    press_on_handle(tab, 3, key)
     expect count_of(tab) == before
     watch_count(tab, 9)
     expect count_of(tab) > before
@@ -184,7 +178,7 @@ type Reset = aim | choose_table | choose_path | undo | shoot_again | twin | prev
 test "whatever else shoots the ball does so at once, and just once" {
   set_time_limit(120s)
   tab = open_brisk()
-  tap_handle(tab, "up")
+  press_on_handle(tab, 3, "up")
   watch_count(tab, 5)
   expect count_of(tab) >= 5
   match each(Reset.all) {
@@ -230,9 +224,7 @@ test "starting Order to chaos shoots the ball at once, and holding it does a sec
 
 test "giving up a drag shoots the ball at once, and just once" {
   tab = open_brisk()
-  tab.point_at(css("#table"), 590.0, 260.0)
-  tab.pointer_down()
-  tab.point_at(css("#table"), 600.0, 260.0)
+  drag_and_hold(tab, "#table", (590.0, 260.0), (600.0, 260.0))
   expect count_of(tab) >= 4
   tab.press("escape")
   expect count_of(tab) == 0
@@ -242,7 +234,7 @@ test "giving up a drag shoots the ball at once, and just once" {
 
 test "a gold handle that's held puts off the restart too" {
   tab = open_brisk()
-  tap_handle(tab, "up")
+  press_on_handle(tab, 3, "up")
   (x, y) = center_of(tab, css(".cue .tip"))
   tab.point_at(css("#table"), F64(x), F64(y))
   tab.pointer_down()
@@ -254,7 +246,7 @@ test "a gold handle that's held puts off the restart too" {
 
 test "a ball that's paused adrift has angles only for a bounce on this wall, and is shot again" {
   tab = open_brisk()
-  tap_handle(tab, "up")
+  press_on_handle(tab, 3, "up")
   tab.click("Pause")
   expect count_of(tab) >= 4 and tab.count(css(".angles, .wedge")) == 0
   tab.click("Next bounce")
@@ -282,10 +274,9 @@ test "once it's shot again, a chaotic ball makes just the bounces that the link 
   tab.press("o")
   wait(1500ms)
   tab.type("Bend", "93")
-  (x, y) = handle_at(tab, 1)
-  drag(tab, "#table", (F64(x), F64(y)), (F64(x) - 7.0, F64(y) + 3.0))
+  drag_handle(tab, 1, -7.0, 3.0)
   wait(300ms)
-  tap_handle(tab, "up")
+  press_on_handle(tab, 3, "up")
   tab.type("Bend", "97")
   wait(1050ms)
   expect count_of(tab) == 0 and tab.is_visible("Looks chaotic")

@@ -1,7 +1,7 @@
 import test_tabs { BrowserTab, css, open_blank_tab, open_tab, wait }
 import ../helpers {
-  ball_at, center_of, chosen_path, color_in, corners_of, number_in, open_circle, open_with_path,
-  type_shot,
+  ball_at, center_of, chosen_path, color_in, corners_of, number_in, open_circle, open_paused,
+  open_with_path, type_shot,
 }
 import ../rules/bounce { Shot }
 import ../rules/hard_walls { awkward_links }
@@ -131,8 +131,7 @@ fn gap_after_30_bounces(tab: BrowserTab) -> F64 {
 }
 
 test "the twin stays close in an orderly table, and is lost in a chaotic one" {
-  tab = open_tab("/")
-  tab.click("Pause")
+  tab = open_paused()
   tab.click("Twin")
   tab.click("Egg")
   type_shot(tab, "10", "8")

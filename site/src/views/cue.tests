@@ -1,4 +1,4 @@
-import test_tabs { BrowserTab, css, open_tab }
+import test_tabs { css, open_tab }
 import ../helpers { corners_of, drag, open_circle, shot_of }
 import ../rules/vector { Vector }
 

@@ -1,61 +1,48 @@
-import test_tabs { BrowserTab, css, open_tab, wait }
-import ../helpers { center_of, corners_of, drag, number_in, shot_of }
+import test_tabs { css, open_tab }
+import ../helpers {
+  card, center_of, corners_of, drag, listed_paths, number_in, open_table, pressed_cards,
+  rotation_of, route, shot_of, trace_of, wait_for_search,
+}
 import ../rules/search { search }
 import ../rules/shapes { Shape }
 
 with test_tabs
 
-fn open_paths(shape: Str, period: Int) -> BrowserTab {
-  tab = open_tab("/")
-  tab.click("Pause")
-  tab.click(shape)
-  tab.click("{period} bounces")
-  wait(100ms)
-  tab
-}
-
-fn card(place: Int) -> Text { css(".cards li:nth-of-type({place}) .path") }
-
-fn route(tab: BrowserTab) -> List<(F64, F64)> {
-  corners_of(tab, "#table .route").map(corner => (corner.x, corner.y)).sorted()
-}
-
 test "an ellipse lists its two axes, each once, with the right labels" {
-  tab = open_paths("Ellipse", 2)
-  expect tab.texts(css(".path")) == ["Stable length 4.000", "Unstable length 6.000"]
+  tab = open_table("ellipse", 2)
+  expect listed_paths(tab) == ["Stable length 4.000", "Unstable length 6.000"]
   expect tab.texts(css(".summary")) == ["2 found: 1 stable, 1 unstable"]
   expect corners_of(tab, ".is-unstable .route").all(corner => corner.y == 260.0)
 }
 
 test "a circle lists its pentagon and its pentagram, and no repeats of shorter paths" {
-  tab = open_paths("Circle", 5)
-  expect tab.texts(css(".path")) == ["Neutral length 5.878", "Neutral length 9.511"]
+  tab = open_table("circle", 5)
+  expect listed_paths(tab) == ["Neutral length 5.878", "Neutral length 9.511"]
   tab.click(card(2))
-  expect tab.texts(css("dd"))[..2] == ["2/5", "2.0000"]
+  expect rotation_of(tab) == "2/5" and trace_of(tab) == "2.0000"
   tab.click("6 bounces")
-  wait(100ms)
-  expect tab.texts(css(".path")) == ["Neutral length 6.000"]
+  expect listed_paths(tab) == ["Neutral length 6.000"]
   expect tab.count(css(".chosen")) == 0
 }
 
 test "choosing a path draws it, explains it and sends the ball along it" {
-  tab = open_paths("Ellipse", 2)
+  tab = open_table("ellipse", 2)
   tab.click(card(2))
-  expect route(tab) == [(90.0, 260.0), (690.0, 260.0)] and shot_of(tab).1 == 90.0
+  expect route(tab).sorted() == [(90.0, 260.0), (690.0, 260.0)] and shot_of(tab).1 == 90.0
   expect tab.has_text(css(".account"), "Unstable. A near miss grows 47.0 times on every lap")
-  expect tab.texts(css("dd"))[..2] == ["1/2", "47.0000"]
-  expect tab.texts(css(".path[aria-pressed=true]")) == ["Unstable length 6.000"]
+  expect rotation_of(tab) == "1/2" and trace_of(tab) == "47.0000"
+  expect pressed_cards(tab) == ["Unstable length 6.000"]
 
   tab.click(card(1))
-  expect route(tab) == [(390.0, 60.0), (390.0, 460.0)]
-  expect tab.has_text(css(".account"), "once in 2.2 laps") and tab.texts(css("dd"))[1] == "-1.9506"
+  expect route(tab).sorted() == [(390.0, 60.0), (390.0, 460.0)]
+  expect tab.has_text(css(".account"), "once in 2.2 laps") and trace_of(tab) == "-1.9506"
   tab.click(card(1))
   expect tab.count(css(".chosen")) == 0 and tab.count(css(".account")) == 0
 }
 
 test "the chart marks the chosen path's bounces, in both directions" {
   // The plectrum's shorter triangle meets the middles of its sides at 60 degrees.
-  tab = open_paths("Plectrum", 3)
+  tab = open_table("plectrum", 3)
   tab.click(card(1))
   expect tab.count(css(".mark")) == 6
   for x in [181, 411, 641] {
@@ -64,7 +51,7 @@ test "the chart marks the chosen path's bounces, in both directions" {
 }
 
 test "the ball comes back round a listed path, and a nudge can be taken back" {
-  tab = open_paths("Pebble", 5)
+  tab = open_table("pebble", 5)
   tab.click(card(1))
   (start, shot) = (center_of(tab, css(".ball")), shot_of(tab))
   for _ in 0..5 { tab.click("Next bounce") }
@@ -77,26 +64,24 @@ test "the ball comes back round a listed path, and a nudge can be taken back" {
 }
 
 test "the chosen path and the list follow the wall" {
-  tab = open_paths("Ellipse", 2)
+  tab = open_table("ellipse", 2)
   tab.click(card(1))
   drag(tab, "#table", (690.0, 260.0), (700.0, 260.0))
   drag(tab, "#table", (90.0, 260.0), (80.0, 260.0))
-  expect route(tab) == [(390.0, 60.0), (390.0, 460.0)]
-  wait(100ms)
-  expect tab.texts(css(".path")).has("Unstable length 6.200")
-  expect tab.texts(css(".path[aria-pressed=true]")) == ["Stable length 4.000"]
+  expect route(tab).sorted() == [(390.0, 60.0), (390.0, 460.0)]
+  expect listed_paths(tab).has("Unstable length 6.200")
+  expect pressed_cards(tab) == ["Stable length 4.000"]
 }
 
 test "after a flurry of changes, the list is the last one's" {
   tab = open_tab("/")
   for label in ["Racetrack", "4 bounces", "Egg", "3 bounces", "Circle"] { tab.click(label) }
-  wait(100ms)
-  expect tab.texts(css(".path")) == ["Neutral length 5.196"]
+  expect listed_paths(tab) == ["Neutral length 5.196"]
   expect tab.attribute(css(".gallery"), "aria-busy") != "true"
 }
 
 test "a long list is cut short until it's asked for" {
-  tab = open_paths("Racetrack", 7)
+  tab = open_table("racetrack", 7)
   total = tab.texts(css(".summary"))[0].cut(' ').0.to_int() else 0
   expect tab.count(css(".path")) == 24
   tab.click("Show all {total}")
@@ -105,9 +90,9 @@ test "a long list is cut short until it's asked for" {
 
 test "an unstable path's figures agree with each other" {
   // This runs between the cushion's corners, where the mirrors' formula gives a trace of 19.4716.
-  tab = open_paths("Cushion", 2)
+  tab = open_table("cushion", 2)
   tab.click(card(3))
-  expect tab.texts(css("dd"))[1] == "19.4716"
+  expect trace_of(tab) == "19.4716"
   expect tab.has_text(css(".account"), "grows 19.4 times")
   expect (tab.texts(css("dd sup"))[0].to_int() else 0) <= -12
 }
@@ -120,7 +105,7 @@ test "the account gives each path's own worst miss" {
   catalog = search(Catalog(Shape.ellipse.wall(), 11))
   misses = catalog.order().map(index => catalog.cycles[index].worst_miss)
   expect misses.any(miss => miss > 1e-12)
-  tab = open_paths("Ellipse", 11)
+  tab = open_table("ellipse", 11)
   for index, miss in misses {
     tab.click(card(index + 1))
     expect tab.texts(css("dd sup")) == ["{power_above(miss)}"]
@@ -131,43 +116,31 @@ fn neutral_cards(lengths: Str) -> List<Text> {
   lengths.words().list().map(length => "Neutral length {length}")
 }
 
-fn open_link(wall: Str, bend: Int, period: Int) -> BrowserTab {
-  tab = open_tab("/?scene={wall}~{bend}~0.555~45~{period}")
-  tab.click("Pause")
-  wait(100ms)
-  tab
-}
-
-fn set_bend(tab: BrowserTab, percent: Int) {
-  tab.type("Bend", "{percent}")
-  wait(100ms)
-}
-
 const relaxed_racetrack = "8.228 15.851 22.390 27.787 32.735"
 
 test "an ellipse lists each family of eleven bounces once, as neutral" {
-  tab = open_paths("Ellipse", 11)
+  tab = open_table("ellipse", 11)
   expect tab.texts(css(".summary")) == ["5 found: 5 neutral"]
-  expect tab.texts(css(".path")) == neutral_cards("7.832 15.078 21.260 26.269 30.764")
+  expect listed_paths(tab) == neutral_cards("7.832 15.078 21.260 26.269 30.764")
   for turns in 1..=5 {
     tab.click(card(turns))
     expect tab.has_text(css(".account"), "Neutral.")
-    expect tab.texts(css("dd"))[..2] == ["{turns}/11", "2.0000"]
+    expect rotation_of(tab) == "{turns}/11" and trace_of(tab) == "2.0000"
   }
 }
 
 test "a wall that's relaxed into an ellipse lists each family once" {
-  tab = open_paths("Racetrack", 2)
-  set_bend(tab, 0)
+  tab = open_table("racetrack", 2)
+  tab.type("Bend", "0")
   tab.click("11 bounces")
-  wait(100ms)
+  wait_for_search()
   expect tab.texts(css(".summary")) == ["5 found: 5 neutral"]
-  expect tab.texts(css(".path")) == neutral_cards(relaxed_racetrack)
+  expect listed_paths(tab) == neutral_cards(relaxed_racetrack)
 }
 
 // A circle's triangle meets it at 60 degrees, and at 120 when it's run backward.
 test "the chart marks a chosen path on the wall in play, when Bend has eased it" {
-  tab = open_link("cushion", 0, 3)
+  tab = open_table("cushion", 3, bend: 0)
   tab.click(card(1))
   for y in [164, 314] { expect tab.count(css(".mark[d*=' {y} m ']")) == 3 }
 }
@@ -182,26 +155,26 @@ test "a long ellipse from a link lists each family once" {
     (thin_ellipse, 5, "2 found: 2 neutral", "7.341 14.450"),
   )
 
-  tab = open_link(wall, 100, period)
+  tab = open_table(wall, period)
   expect tab.is_visible("an ellipse has no chaos") and tab.texts(css(".summary")) == [summary]
-  expect tab.texts(css(".path")) == neutral_cards(lengths)
+  expect listed_paths(tab) == neutral_cards(lengths)
 }
 
 test "two families of an ellipse are kept apart, though their lengths look the same" {
-  tab = open_paths("Ellipse", 12)
+  tab = open_table("ellipse", 12)
   expect tab.texts(css(".summary")) == ["3 found: 3 neutral"]
-  expect tab.texts(css(".path")) == neutral_cards("7.848 31.528 31.528")
+  expect listed_paths(tab) == neutral_cards("7.848 31.528 31.528")
   for index, rotation in ["1/12", "5/12", "6/12"] {
     tab.click(card(index + 1))
-    expect tab.texts(css("dd"))[0] == rotation
+    expect rotation_of(tab) == rotation
   }
 }
 
 test "the slightest bend breaks the families into stable and unstable paths" {
   set_time_limit(120s)
-  tab = open_link("racetrack", 1, 11)
+  tab = open_table("racetrack", 11, bend: 1)
   expect tab.texts(css(".summary")) == ["18 found: 6 stable, 12 unstable"]
-  cards = tab.texts(css(".path"))
+  cards = listed_paths(tab)
   for label in ["Stable", "Unstable"] {
     expect cards.count(text => text == "{label} length 8.229") == 2
   }
@@ -209,36 +182,36 @@ test "the slightest bend breaks the families into stable and unstable paths" {
 
 test "a chosen path that follows the wall into an ellipse becomes its family's card" {
   set_time_limit(120s)
-  tab = open_link("racetrack", 1, 11)
+  tab = open_table("racetrack", 11, bend: 1)
   tab.click(card(5))
-  expect tab.texts(css(".path[aria-pressed=true]")) == ["Stable length 22.393"]
-  set_bend(tab, 0)
-  expect tab.texts(css(".path")) == neutral_cards(relaxed_racetrack)
-  expect tab.texts(css(".path[aria-pressed=true]")) == ["Neutral length 22.390"]
+  expect pressed_cards(tab) == ["Stable length 22.393"]
+  tab.type("Bend", "0")
+  expect listed_paths(tab) == neutral_cards(relaxed_racetrack)
+  expect pressed_cards(tab) == ["Neutral length 22.390"]
   expect tab.has_text(css(".account"), "Neutral.")
-  expect tab.texts(css("dd"))[..2] == ["3/11", "2.0000"]
+  expect rotation_of(tab) == "3/11" and trace_of(tab) == "2.0000"
 }
 
 test "a path that's chosen from the last wall's list, during a search, marks its family's card" {
-  tab = open_link("racetrack", 1, 3)
+  tab = open_table("racetrack", 3, bend: 1)
   tab.type("Bend", "0")
   expect tab.attribute(css(".gallery"), "aria-busy") == "true"
   tab.click(card(1))
-  wait(100ms)
+  wait_for_search()
   expect tab.has_text(css(".account"), "Neutral.") and tab.count(css(".path")) == 1
-  expect tab.count(css(".path[aria-pressed=true]")) == 1
+  expect pressed_cards(tab).size == 1
 }
 
 // The plectrum has three corners alike, so each of its four kinds of octagon comes three times.
 test "a slightly bent plectrum lists each of its paths of eight bounces once" {
-  tab = open_link("plectrum", 15, 8)
+  tab = open_table("plectrum", 8, bend: 15)
   expect tab.texts(css(".summary")) == ["12 found: 6 stable, 6 unstable"]
 }
 
 test "a trace that's barely under 2 is shown as under 2" {
-  tab = open_link("plectrum", 15, 8)
+  tab = open_table("plectrum", 8, bend: 15)
   tab.click(card(1))
-  expect tab.has_text(css(".account"), "Stable.") and tab.texts(css("dd"))[1] == "1.9999999"
+  expect tab.has_text(css(".account"), "Stable.") and trace_of(tab) == "1.9999999"
 }
 
 test "the trace that's shown bears out its label" (offset: i8, digits: u8, is_negative: Bool) {

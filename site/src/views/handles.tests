@@ -1,5 +1,5 @@
 import test_tabs { BrowserTab, css, open_tab, wait }
-import ../helpers { corners_of, drag, handle_at, open_circle }
+import ../helpers { corners_of, drag, drag_and_hold, handle_at, open_circle, press_on_handle }
 
 with test_tabs
 
@@ -27,9 +27,7 @@ test "a dragged handle takes the wall with it, and the others stay put" {
 
 test "the wall stays convex however far a handle is pushed, and the page says why" {
   tab = open_circle("30", "60")
-  tab.point_at(css("#table"), 590.0, 260.0)
-  tab.pointer_down()
-  tab.point_at(css("#table"), 470.0, 260.0)
+  drag_and_hold(tab, "#table", (590.0, 260.0), (470.0, 260.0))
   expect hint(tab) == "The whole table stretches, so that the wall stays convex."
   expect handle_at(tab, 1) == (470, 260) and is_drawn_convex(tab)
   tab.point_at(css("#table"), 20.0, 100.0)
@@ -53,7 +51,7 @@ test "with Shift held, a circle stretches into an ellipse" {
 
 test "the arrow keys move a handle" {
   tab = open_circle("30", "60")
-  tab.press_in("Handle 3, which the arrow keys move", "up")
+  press_on_handle(tab, 3, "up")
   tab.press("left")
   expect handle_at(tab, 3) == (386, 56)
 }

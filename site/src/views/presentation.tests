@@ -1,7 +1,7 @@
 import test_tabs { BrowserTab, css, wait }
 import ../helpers {
-  add_slides, choose_path, chosen_shape, color_in, current_slide, drag, handle_at, open_paused,
-  says_lost, shot_of, type_shot,
+  add_slides, choose_path, chosen_shape, color_in, current_slide, drag, drag_and_hold, handle_at,
+  open_paused, says_lost, shot_of, type_shot,
 }
 
 with test_tabs
@@ -95,9 +95,7 @@ test "the chosen path's figures follow Bend, and the keys still work" {
 test "during a drag, Escape only gives up the drag, even if it's held" {
   tab = open_paused()
   for label in ["Circle", "Add slide", "Present"] { tab.click(label) }
-  tab.point_at(css("#table"), 590.0, 260.0)
-  tab.pointer_down()
-  tab.point_at(css("#table"), 620.0, 260.0)
+  drag_and_hold(tab, "#table", (590.0, 260.0), (620.0, 260.0))
   expect handle_at(tab, 1) == (620, 260)
   tab.key_down("escape")
   tab.key_repeat("escape")

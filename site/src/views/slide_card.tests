@@ -1,4 +1,4 @@
-import test_tabs { BrowserTab, css, open_tab }
+import test_tabs { BrowserTab }
 import ../helpers { add_slides, captions, chosen_shape, current_slide, open_paused }
 
 with test_tabs

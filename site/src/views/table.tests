@@ -1,12 +1,12 @@
 import test_tabs { css, open_tab }
-import ../helpers { color_in, corners_of, number_in }
+import ../helpers { chosen_shape, color_in, corners_of, number_in }
 
 with test_tabs
 
 test "choosing a shape draws its wall" {
   tab = open_tab("/")
   tab.click("Ellipse")
-  expect tab.texts(css(".shapes [aria-pressed=true]")) == ["Ellipse"]
+  expect chosen_shape(tab) == "Ellipse"
   for corner in corners_of(tab, "#table .wall") {
     expect ((corner.x - 390.0) / 300.0).hypot((corner.y - 260.0) / 200.0).is_near(1.0, 0.001)
   }

@@ -1,13 +1,10 @@
-import test_tabs { BrowserTab, css, open_blank_tab, open_tab, wait }
+import test_tabs { BrowserTab, css, open_blank_tab, wait }
 import ../helpers {
-  add_nudged_slide, choose_path, chosen_shape, corners_of, current_slide, handle_at, listed_paths,
-  open_paused, shot_of, type_shot,
+  add_nudged_slide, choose_path, chosen_path, chosen_period, chosen_shape, current_slide,
+  listed_paths, open_paused, press_on_handle, pressed_cards, rotation_of, route, shot_of, trace_of,
 }
-import ../rules/vector { Vector }
 
 with test_tabs
-
-fn route(tab: BrowserTab) -> List<Vector> { corners_of(tab, "#table .route") }
 
 fn axes(tab: BrowserTab) -> List<Text> { tab.texts(css(".position, .angle")) }
 
@@ -20,14 +17,14 @@ test "a slide brings back the path, the nudged shot, the zoom and the twin" {
   tab.type("Speed", "Fast")
   expect current_slide(tab) == "1 changed" and axes(tab) != zoomed
   tab.click("Show slide 1")
-  expect chosen_shape(tab) == "Cushion" and tab.texts(css(".periods [aria-pressed=true]")) == ["4"]
+  expect chosen_shape(tab) == "Cushion" and chosen_period(tab) == "4"
   expect listed_paths(tab) == ["Stable length 6.234", "Unstable length 6.664"]
-  expect tab.texts(css(".path[aria-pressed=true]")) == ["Stable length 6.234"]
-  expect tab.texts(css("dd"))[..2] == ["1/4", "1.7786"]
+  expect pressed_cards(tab) == ["Stable length 6.234"]
+  expect rotation_of(tab) == "1/4" and trace_of(tab) == "1.7786"
   expect axes(tab) == zoomed and tab.is_checked("Twin")
   expect tab.value("Preview") == "many" and tab.value("Speed") == "normal"
   expect shot_of(tab) == nudged and nudged.1 == 46.0 and current_slide(tab) == "1"
-  expect corners_of(tab, ".slide .route") == route(tab)
+  expect route(tab, ".slide") == route(tab)
 }
 
 test "a slide is marked changed by all that it holds, and choosing it again brings it back" {
@@ -37,7 +34,7 @@ test "a slide is marked changed by all that it holds, and choosing it again brin
   tab.click("Next bounce")
   expect current_slide(tab) == "1"
   match each(0..9) {
-    0 => tab.press_in("Handle 3, which the arrow keys move", "down")
+    0 => press_on_handle(tab, 3, "down")
     1 => tab.type("Bend", "99")
     2 => tab.click("Nudge by 1°")
     3 => tab.click("2 bounces")
@@ -64,7 +61,7 @@ test "a slide isn't marked once the page is put back by hand" {
 test "after a reload, each slide brings back its own path and not its mirror image" {
   tab = open_paused("/?scene=egg~100~0.3~60~4")
   expect listed_paths(tab)[..2] == ["Stable length 6.855", "Stable length 6.855"]
-  var routes = List<List<Vector>>()
+  var routes = List<List<(F64, F64)>>()
   for place in [1, 2, 2] {
     if routes.size == 2 {
       tab.click("Ellipse")
@@ -82,11 +79,11 @@ test "after a reload, each slide brings back its own path and not its mirror ima
   for index, count in [4, 4, 2] {
     tab.click("Show slide {index + 1}")
     expect listed_paths(tab).size == count and route(tab) == routes[index]
-    expect tab.count(css(".path[aria-pressed=true]")) == 1 and current_slide(tab) == "{index + 1}"
+    expect pressed_cards(tab).size == 1 and current_slide(tab) == "{index + 1}"
   }
 
-  expect tab.texts(css(".path[aria-pressed=true]")) == ["Neutral length 12.763"]
-  expect tab.texts(css("dd"))[0] == "2/5"
+  expect pressed_cards(tab) == ["Neutral length 12.763"]
+  expect rotation_of(tab) == "2/5"
 }
 
 test "a link leaves the talk alone" {
@@ -150,9 +147,7 @@ test "Page Down and Page Up go through the slides, and stop Order to chaos" {
   add_bends(tab)
   tab.click("Show slide 1")
   tab.press("pagedown")
-  wait(100ms)
-  expect tab.texts(css(".path[aria-pressed=true]")) == ["Stable length 6.363"]
-  expect tab.texts(css("dd"))[1] == "-1.7155"
+  expect chosen_path(tab) == "Stable length 6.363, -1.7155"
   tab.press("pagedown")
   expect listed_paths(tab) == ["Stable length 6.320", "Unstable length 6.578"]
   expect tab.count(css(".chosen")) == 0 and current_slide(tab) == "3"

@@ -1,21 +1,22 @@
 import random
 import test_tabs { BrowserTab, css, open_tab, wait }
-import ../helpers { drag, handle_at, number_in, shot_of, type_shot }
+import ../helpers {
+  chosen_period, chosen_shape, drag, drag_and_hold, drag_handle, handle_at, linked_scene, number_in,
+  open_paused, press_on_handle, shot_of, type_shot,
+}
 import ../rules/bending { Percent, eased }
-import ../rules/scene { Scene }
 import ../rules/wall { Wall }
 import ./picture
 
 with test_tabs
 
 const circle = "/?scene=circle~100~0.3~60~3"
+const egg = "/?scene=egg~100~0.3~60~3"
 
 test "a slow drag is one step to undo and redo" {
   tab = open_tab(circle)
   expect tab.is_disabled("Undo") and tab.is_disabled("Redo")
-  tab.point_at(css("#table"), 590.0, 260.0)
-  tab.pointer_down()
-  tab.point_at(css("#table"), 600.0, 260.0)
+  drag_and_hold(tab, "#table", (590.0, 260.0), (600.0, 260.0))
   wait(1s)
   tab.point_at(css("#table"), 610.0, 260.0)
   tab.pointer_up()
@@ -50,7 +51,7 @@ test "Undo stops Order to chaos, and goes back to before it" {
 
 test "a wall that's bent just before Order to chaos can be got back" {
   tab = open_tab(circle)
-  tab.press_in("Handle 3, which the arrow keys move", "down")
+  press_on_handle(tab, 3, "down")
   wait(200ms)
   tab.press("o")
   wait(1500ms)
@@ -76,7 +77,7 @@ test "a bent wall survives a reload" {
   wait(500ms)
   tab.reload()
   expect handle_at(tab, 1) == (610, 250) and shot_of(tab) == (30.0, 60.0)
-  expect tab.texts(css(".periods [aria-pressed=true]")) == ["7"]
+  expect chosen_period(tab) == "7"
 }
 
 test "a copied link has the very latest change" {
@@ -90,7 +91,7 @@ test "a copied link has the very latest change" {
 test "a damaged link says so, and opens the usual table" {
   tab = open_tab("/?scene=circle~100")
   expect tab.is_visible("That link is damaged, so this is the usual table.")
-  expect tab.texts(css(".shapes [aria-pressed=true]")) == ["Cushion"]
+  expect chosen_shape(tab) == "Cushion"
 }
 
 test "the address stays plain until something is changed" {
@@ -109,13 +110,13 @@ test "the address goes on following the page after a link is copied" {
 }
 
 test "a change that's made during Order to chaos survives a reload" {
-  tab = open_tab("/?scene=egg~100~0.3~60~3")
+  tab = open_tab(egg)
   tab.click("Order to chaos")
   wait(1200ms)
   tab.click("2 bounces")
   wait(500ms)
   tab.reload()
-  expect tab.texts(css(".periods [aria-pressed=true]")) == ["2"]
+  expect chosen_period(tab) == "2"
 }
 
 test "a damaged link stays in the address, so that it can be mended" {
@@ -128,11 +129,8 @@ type Move = tap | drag | choose_shape | ease | dissolve | choose_period | copy_l
 
 fn make(tab: BrowserTab, move: Move) {
   match move {
-    :tap => tab.press_in("Handle 3, which the arrow keys move", "down")
-    :drag => {
-      (x, y) = handle_at(tab, 1)
-      drag(tab, "#table", (F64(x), F64(y)), (F64(x) - 9.0, F64(y)))
-    }
+    :tap => press_on_handle(tab, 3, "down")
+    :drag => drag_handle(tab, 1, -9.0, 0.0)
     :choose_shape => tab.click("Pebble")
     :ease => tab.type("Bend", "40")
     :dissolve => tab.click(css(".dissolve"))
@@ -143,20 +141,10 @@ fn make(tab: BrowserTab, move: Move) {
   }
 }
 
-fn open_egg() -> BrowserTab {
-  tab = open_tab("/?scene=egg~100~0.3~60~3")
-  tab.click("Pause")
-  tab
-}
-
-fn linked_scene(tab: BrowserTab) -> Scene {
-  Scene.read(tab.address().cut('=').1 else "") else panic("the address is damaged")
-}
-
 test "half a second after any moves, the address holds what the page shows" {
   set_time_limit(120s)
   var dice = random.new(each(1, 2, 3, 4))
-  tab = open_egg()
+  tab = open_paused(egg)
   for _ in 0..6 {
     for _ in 0..3 {
       move = Move.all[dice.below(Move.all.size)]
@@ -170,7 +158,7 @@ test "half a second after any moves, the address holds what the page shows" {
 
 fn expect_address_to_match(tab: BrowserTab) {
   scene = linked_scene(tab)
-  expect tab.texts(css(".periods [aria-pressed=true]")) == ["{scene.period}"]
+  expect chosen_period(tab) == "{scene.period}"
 
   // Order to chaos adds 4% in half a second. An ellipse's slider shows 0 whatever the scene has.
   bend = number_in(tab.value("Bend")).to_int_clamped(0, 100)
@@ -195,7 +183,7 @@ test "Undo leads back to a wall that was drawn, however soon it was replaced" {
     [:dissolve, :rest, :choose_shape],
   )
 
-  tab = open_egg()
+  tab = open_paused(egg)
   make(tab, drawing)
   make(tab, :copy_link)
   drawn = linked_scene(tab).design
