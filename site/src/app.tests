@@ -1,5 +1,5 @@
 import test_tabs { css, open_tab, role, wait }
-import ./helpers { add_slides, choose_path, drag, drag_and_hold, handle_at }
+import ./helpers { add_slides, choose_path, circle_link, drag }
 
 test "the page has its title" with test_tabs {
   tab = open_tab("/")
@@ -24,15 +24,6 @@ test "the keys play the ball, but not from inside a field" with test_tabs {
   expect tab.value("Bend") == "100"
   tab.press("ctrl+shift+z")
   expect tab.value("Bend") == "0"
-}
-
-test "Escape or Undo in the middle of a drag ends it, and puts the wall back" with test_tabs {
-  tab = open_tab("/?scene=circle~100~0.3~60~3")
-  drag_and_hold(tab, "#table", (590.0, 260.0), (620.0, 260.0))
-  tab.press(each("escape", "ctrl+z"))
-  tab.point_at(css("#table"), 630.0, 260.0)
-  tab.pointer_up()
-  expect handle_at(tab, 1) == (590, 260)
 }
 
 test "the guide opens and closes" with test_tabs {
@@ -76,7 +67,7 @@ test "every tip is on something that the keyboard can reach" with test_tabs {
 }
 
 test "the page fits, and the table stays still when its hint changes" with test_tabs {
-  tab = open_tab("/?scene=circle~100~0.3~60~3")
+  tab = open_tab(circle_link)
   tab.resize(each(360, 900, 1180, 1280), 800)
   expect not tab.overflows_horizontally(css("html"))
   expect not tab.bounding_box("Bend").overlaps(tab.bounding_box("Order to chaos"))

@@ -5,6 +5,9 @@ import ./rules/vector { Vector }
 
 // Opening the page.
 
+pub const circle_link = "/?scene=circle~100~0.3~60~3"
+pub const egg_link = "/?scene=egg~100~0.3~60~3"
+
 // Its ball is paused, which makes waits quick.
 pub fn open_paused(address: Str = "/", browser: Str = "tab") -> BrowserTab {
   tab = open_tab(address, browser)

@@ -1,9 +1,9 @@
 import random
 import test_tabs { BrowserTab, css, wait }
 import ../helpers {
-  card, choose_path, chosen_path, chosen_period, chosen_shape, current_slide, drag_and_hold_handle,
-  drag_handle, listed_paths, open_table, open_with_path, press_on_handle, route, says_lost, shot_of,
-  trace_of,
+  card, choose_path, chosen_path, chosen_period, chosen_shape, current_slide, drag,
+  drag_and_hold_handle, drag_handle, listed_paths, open_table, open_with_path, press_on_handle,
+  pressed_cards, rotation_of, route, says_lost, shot_of, trace_of, wait_for_search,
 }
 
 with test_tabs
@@ -76,6 +76,39 @@ test "a card that's pressed during a search is followed from a bent wall, but no
     tab.click(card(1))
     expect chosen_path(tab) == expected and not says_lost(tab)
   }
+}
+
+test "the chosen path and the list follow the wall" {
+  tab = open_table("ellipse", 2)
+  tab.click(card(1))
+  drag(tab, "#table", (690.0, 260.0), (700.0, 260.0))
+  drag(tab, "#table", (90.0, 260.0), (80.0, 260.0))
+  expect route(tab).sorted() == [(390.0, 60.0), (390.0, 460.0)]
+  expect listed_paths(tab).has("Unstable length 6.200")
+  expect pressed_cards(tab) == ["Stable length 4.000"]
+}
+
+test "a chosen path that follows the wall into an ellipse becomes its family's card" {
+  set_time_limit(120s)
+  tab = open_table("racetrack", 11, bend: 1)
+  tab.click(card(5))
+  expect pressed_cards(tab) == ["Stable length 22.393"]
+  tab.type("Bend", "0")
+  expect listed_paths(tab)
+    == ["8.228", "15.851", "22.390", "27.787", "32.735"].map(length => "Neutral length {length}")
+  expect pressed_cards(tab) == ["Neutral length 22.390"]
+  expect tab.has_text(css(".account"), "Neutral.")
+  expect rotation_of(tab) == "3/11" and trace_of(tab) == "2.0000"
+}
+
+test "a path that's chosen from the last wall's list, during a search, marks its family's card" {
+  tab = open_table("racetrack", 3, bend: 1)
+  tab.type("Bend", "0")
+  expect tab.attribute(css(".gallery"), "aria-busy") == "true"
+  tab.click(card(1))
+  wait_for_search()
+  expect tab.has_text(css(".account"), "Neutral.") and tab.count(css(".path")) == 1
+  expect pressed_cards(tab).size == 1
 }
 
 test "a triangle stays chosen at a Bend of 0%, and comes back as itself" {

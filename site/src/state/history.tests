@@ -1,11 +1,104 @@
 import random
-import test_tabs { BrowserTab, css }
+import test_tabs { BrowserTab, css, open_tab, wait }
 import ../helpers {
-  add_nudged_slide, add_slides, captions, chosen_shape, current_slide, drag_handle, handle_at,
-  open_paused, trace_of,
+  add_nudged_slide, add_slides, captions, chosen_shape, circle_link, current_slide, drag_and_hold,
+  drag_handle, egg_link, handle_at, linked_scene, open_paused, press_on_handle, shot_of, trace_of,
+  type_shot,
 }
+import ../rules/wall { Wall }
+import ./moves { Move, make }
 
 with test_tabs
+
+test "a slow drag is one step to undo and redo" {
+  tab = open_tab(circle_link)
+  expect tab.is_disabled("Undo") and tab.is_disabled("Redo")
+  drag_and_hold(tab, "#table", (590.0, 260.0), (600.0, 260.0))
+  wait(1s)
+  tab.point_at(css("#table"), 610.0, 260.0)
+  tab.pointer_up()
+  tab.click("Undo")
+  expect handle_at(tab, 1) == (590, 260) and tab.is_disabled("Undo")
+  tab.click("Redo")
+  expect handle_at(tab, 1) == (610, 260) and tab.is_disabled("Redo")
+}
+
+test "steps are undone in order, and a new change ends the chance to redo" {
+  tab = open_tab(circle_link)
+  tab.click("Ellipse")
+  wait(500ms)
+  type_shot(tab, "70", "20")
+  wait(500ms)
+  tab.click("Undo")
+  expect shot_of(tab) == (30.0, 60.0) and handle_at(tab, 1) == (690, 260)
+  wait(500ms)
+  expect tab.is_enabled("Redo")
+  tab.click("Egg")
+  expect tab.is_disabled("Redo")
+}
+
+test "Undo stops Order to chaos, and goes back to before it" {
+  tab = open_tab("/?scene=egg~70~0.3~60~3")
+  tab.click("Order to chaos")
+  wait(1200ms)
+  tab.click("Undo")
+  wait(500ms)
+  expect tab.value("Bend") == "70" and tab.is_disabled("Undo")
+}
+
+test "a wall that's bent just before Order to chaos can be got back" {
+  tab = open_tab(circle_link)
+  press_on_handle(tab, 3, "down")
+  wait(200ms)
+  tab.press("o")
+  wait(1500ms)
+  tab.click("Egg")
+  tab.click("Undo")
+  tab.type("Bend", "100")
+  expect handle_at(tab, 3) == (390, 64)
+}
+
+test "Undo leads back to a wall that was drawn, however soon it was replaced" {
+  set_time_limit(120s)
+  drawing = each(Move.tap, Move.drag)
+  replacing = each<List<Move>>(
+    [:choose_shape],
+    [:drag],
+    [:ease, :tap],
+    [:ease, :drag],
+    [:dissolve, :tap],
+    [:dissolve, :rest, :choose_shape],
+  )
+
+  tab = open_paused(egg_link)
+  make(tab, drawing)
+  make(tab, :copy_link)
+  drawn = linked_scene(tab).design
+  for move in replacing { make(tab, move) }
+  var designs = List<Wall>()
+  while tab.is_enabled("Undo") {
+    make(tab, :undo)
+    make(tab, :copy_link)
+    designs.push(linked_scene(tab).design)
+  }
+
+  expect designs.any(design => design == drawn)
+}
+
+test "Undo goes back 200 steps, and no further" {
+  set_time_limit(120s)
+  tab = open_paused()
+  for count in 0..205 {
+    tab.click(if count % 2 == 0 { "Ellipse" } else { "Circle" })
+  }
+
+  for _ in 0..200 {
+    expect tab.is_enabled("Undo")
+    tab.click("Undo")
+  }
+
+  expect tab.is_disabled("Undo") and chosen_shape(tab) == "Ellipse"
+}
 
 fn slide_pictures(tab: BrowserTab) -> List<Text?> {
   List.filled_by(
@@ -134,19 +227,4 @@ test "Undo and Redo retrace any run of moves, a step at a time" {
     tab.click("Redo")
     expect all_of(tab) == state
   }
-}
-
-test "Undo goes back 200 steps, and no further" {
-  set_time_limit(120s)
-  tab = open_paused()
-  for count in 0..205 {
-    tab.click(if count % 2 == 0 { "Ellipse" } else { "Circle" })
-  }
-
-  for _ in 0..200 {
-    expect tab.is_enabled("Undo")
-    tab.click("Undo")
-  }
-
-  expect tab.is_disabled("Undo") and chosen_shape(tab) == "Ellipse"
 }

@@ -1,5 +1,7 @@
 import test_tabs { BrowserTab, css, open_tab, wait }
-import ../helpers { center_of, choose_path, color_in, drag, number_in, open_paused, shot_of }
+import ../helpers {
+  center_of, choose_path, circle_link, color_in, drag, number_in, open_paused, shot_of,
+}
 
 with test_tabs
 
@@ -24,7 +26,7 @@ test "in a circle, the shot's dots lie on the level line of its angle" {
 }
 
 test "zooming in centers on the shot, and the axes, the dots and a press all follow" {
-  tab = open_tab("/?scene=circle~100~0.3~60~3")
+  tab = open_tab(circle_link)
   tab.click("Zoom in")
   tab.click("Zoom in")
   expect tab.texts(css(".position")) == ["20%", "25%", "30%", "35%", "40%"]

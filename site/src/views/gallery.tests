@@ -1,7 +1,7 @@
 import test_tabs { css, open_tab }
 import ../helpers {
-  card, center_of, corners_of, drag, listed_paths, number_in, open_table, pressed_cards,
-  rotation_of, route, shot_of, trace_of, wait_for_search,
+  card, center_of, corners_of, listed_paths, number_in, open_table, pressed_cards, rotation_of,
+  route, shot_of, trace_of, wait_for_search,
 }
 import ../rules/search { search }
 import ../rules/shapes { Shape }
@@ -63,16 +63,6 @@ test "the ball comes back round a listed path, and a nudge can be taken back" {
   expect shot_of(tab) == shot
 }
 
-test "the chosen path and the list follow the wall" {
-  tab = open_table("ellipse", 2)
-  tab.click(card(1))
-  drag(tab, "#table", (690.0, 260.0), (700.0, 260.0))
-  drag(tab, "#table", (90.0, 260.0), (80.0, 260.0))
-  expect route(tab).sorted() == [(390.0, 60.0), (390.0, 460.0)]
-  expect listed_paths(tab).has("Unstable length 6.200")
-  expect pressed_cards(tab) == ["Stable length 4.000"]
-}
-
 test "after a flurry of changes, the list is the last one's" {
   tab = open_tab("/")
   for label in ["Racetrack", "4 bounces", "Egg", "3 bounces", "Circle"] { tab.click(label) }
@@ -116,8 +106,6 @@ fn neutral_cards(lengths: Str) -> List<Text> {
   lengths.words().list().map(length => "Neutral length {length}")
 }
 
-const relaxed_racetrack = "8.228 15.851 22.390 27.787 32.735"
-
 test "an ellipse lists each family of eleven bounces once, as neutral" {
   tab = open_table("ellipse", 11)
   expect tab.texts(css(".summary")) == ["5 found: 5 neutral"]
@@ -135,7 +123,7 @@ test "a wall that's relaxed into an ellipse lists each family once" {
   tab.click("11 bounces")
   wait_for_search()
   expect tab.texts(css(".summary")) == ["5 found: 5 neutral"]
-  expect listed_paths(tab) == neutral_cards(relaxed_racetrack)
+  expect listed_paths(tab) == neutral_cards("8.228 15.851 22.390 27.787 32.735")
 }
 
 // A circle's triangle meets it at 60 degrees, and at 120 when it's run backward.
@@ -178,28 +166,6 @@ test "the slightest bend breaks the families into stable and unstable paths" {
   for label in ["Stable", "Unstable"] {
     expect cards.count(text => text == "{label} length 8.229") == 2
   }
-}
-
-test "a chosen path that follows the wall into an ellipse becomes its family's card" {
-  set_time_limit(120s)
-  tab = open_table("racetrack", 11, bend: 1)
-  tab.click(card(5))
-  expect pressed_cards(tab) == ["Stable length 22.393"]
-  tab.type("Bend", "0")
-  expect listed_paths(tab) == neutral_cards(relaxed_racetrack)
-  expect pressed_cards(tab) == ["Neutral length 22.390"]
-  expect tab.has_text(css(".account"), "Neutral.")
-  expect rotation_of(tab) == "3/11" and trace_of(tab) == "2.0000"
-}
-
-test "a path that's chosen from the last wall's list, during a search, marks its family's card" {
-  tab = open_table("racetrack", 3, bend: 1)
-  tab.type("Bend", "0")
-  expect tab.attribute(css(".gallery"), "aria-busy") == "true"
-  tab.click(card(1))
-  wait_for_search()
-  expect tab.has_text(css(".account"), "Neutral.") and tab.count(css(".path")) == 1
-  expect pressed_cards(tab).size == 1
 }
 
 // The plectrum has three corners alike, so each of its four kinds of octagon comes three times.

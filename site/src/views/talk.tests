@@ -1,6 +1,6 @@
 import test_tabs { BrowserTab, css, open_blank_tab, wait }
 import ../helpers {
-  add_nudged_slide, choose_path, chosen_path, chosen_period, chosen_shape, current_slide,
+  add_nudged_slide, choose_path, chosen_path, chosen_period, chosen_shape, current_slide, egg_link,
   listed_paths, open_paused, press_on_handle, pressed_cards, rotation_of, route, shot_of, trace_of,
 }
 
@@ -90,7 +90,7 @@ test "a link leaves the talk alone" {
   tab = open_paused()
   tab.click("Add slide")
   saved = tab.stored(:local, "talk")
-  tab.visit("/?scene=egg~100~0.3~60~3")
+  tab.visit(egg_link)
   expect chosen_shape(tab) == "Egg" and current_slide(tab) == ""
   expect tab.stored(:local, "talk") == saved
   tab.click("Show slide 1")
