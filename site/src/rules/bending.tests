@@ -1,7 +1,8 @@
 import random
 import ./bounce { Shot }
 import ./catalog { Catalog }
-import ./hard_walls { Tug, mangled, scene_of }
+import ./ellipses { ellipse_handles }
+import ./hard_walls { Tug, mangled, scene_of, wall_of }
 import ./search { search }
 import ./shapes { Shape }
 
@@ -36,7 +37,7 @@ test "a wall stops being an ellipse when any handle is 1e-9 from one" {
   for (error, is_still_one) in [(0.9e-9, true), (1.1e-9, false)] {
     var handles = Shape.ellipse.wall().handles
     handles[handle] += way * (error * 8.0 / 5.0)
-    expect is_ellipse(Wall.through(handles) else panic("it's all but an ellipse")) == is_still_one
+    expect is_ellipse(wall_of(handles)) == is_still_one
   }
 }
 
@@ -113,7 +114,7 @@ fn sharpness(curve: Curve) -> F64 {
 fn sharpest_halfway(seed: u8) -> Wall {
   var dice = random.new(seed)
   loop {
-    var handles = handles_along(phase => Vector { x: 1.5 * phase.cos(), y: 0.35 * phase.sin() })
+    var handles = ellipse_handles(1.5, 0.35)
     for edit point in handles {
       point += Vector { x: 0.3 * (dice.float() - 0.5), y: 0.06 * (dice.float() - 0.5) }
     }

@@ -1,4 +1,6 @@
-fn on_ellipse(phase: F64) -> Vector { Vector { x: 0.2 + 1.5 * phase.cos(), y: phase.sin() } }
+import ./ellipses { on_ellipse }
+
+fn off_center(phase: F64) -> Vector { on_ellipse(1.5, 1.0, phase) + Vector { x: 0.2 } }
 
 fn handles_from(coordinates: [(i8, i8); handle_count]) -> Handles {
   var handles = [Vector {}; handle_count]
@@ -26,14 +28,14 @@ test "the derivatives agree with small steps along the curve" (
 }
 
 test "handles on an ellipse give that ellipse, between the handles too" {
-  curve = Curve.through(handles_along(on_ellipse))
-  expect curve.at(0.3).point.distance_to(on_ellipse(0.3)) < 1e-14
+  curve = Curve.through(handles_along(off_center))
+  expect curve.at(0.3).point.distance_to(off_center(0.3)) < 1e-14
   expect curve.at(0.0).curvature().is_near(1.5, 1e-13)
 }
 
 test "a bent ellipse remembers its ellipse" {
-  bent = handles_along(phase => on_ellipse(phase) + Vector { y: 0.1 * (3.0 * phase).sin() })
-  expect Curve.through(bent).ellipse().at(0.3).point.distance_to(on_ellipse(0.3)) < 1e-14
+  bent = handles_along(phase => off_center(phase) + Vector { y: 0.1 * (3.0 * phase).sin() })
+  expect Curve.through(bent).ellipse().at(0.3).point.distance_to(off_center(0.3)) < 1e-14
 }
 
 test "the bounds on the turning close in as the patch shrinks" (

@@ -1,5 +1,5 @@
 import math { pi }
-import ./curve
+import ./ellipses { ellipse_wall }
 import ./shapes { Shape }
 
 fn star(corners: Size, turns: Int) -> List<F64> {
@@ -22,11 +22,7 @@ test "a path is refused if any one of its bounces is a little out" {
 
 test "a ball that comes back to its place with another heading hasn't closed its path" {
   // From the top of an ellipse, a steep shot that meets the far wall square on comes straight back.
-  wall = Wall.through(curve.handles_along(phase => Vector {
-    x: 1.6 * phase.cos(),
-    y: 0.8 * phase.sin(),
-  })) else panic("it's an ellipse")
-
+  wall = ellipse_wall(1.6, 0.8)
   phases = [pi / 2.0, (-1.0 / 3.0).asin()]
   (_, degrees) = steepest_bounce(wall, phases) else panic("the bounces are apart")
   expect degrees.is_near(90.0, 1e-9)

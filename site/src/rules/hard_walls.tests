@@ -1,5 +1,6 @@
 // Walls that are hard to play on, for tests.
 import ./bending { Handle, pull, stretch }
+import ./curve { Handles }
 import ./scene { Scene }
 import ./shapes { Shape }
 import ./vector { Vector }
@@ -32,3 +33,8 @@ pub const awkward_links: List<Text> = [
 ]
 
 pub fn scene_of(link: Str) -> Scene { Scene.read(link) else panic("the link is damaged") }
+
+// A circle whose rightmost handle is pushed halfway in, as a link would write it. It's no wall.
+pub const dented = "0.5_0_0.7_0.7_0_1_-0.7_0.7_-1_0_-0.7_-0.7_0_-1_0.7_-0.7"
+
+pub fn wall_of(handles: Handles) -> Wall { Wall.through(handles) else panic("it isn't a wall") }

@@ -1,3 +1,4 @@
+import ./hard_walls { dented }
 import ./sample_slides { plain_slide }
 
 // This is the format that's been released, so it has to go on opening.
@@ -7,8 +8,6 @@ const good = `
     "frame": {"zoom": 1, "corner": {"x": 0, "y": 0}},
     "has_twin": false, "preview": "many", "speed": "normal"}}
   `
-
-const dented = "0.5_0_0.7_0.7_0_1_-0.7_0.7_-1_0_-0.7_-0.7_0_-1_0.7_-0.7"
 
 fn file_of(slides: [Text]) -> Text { `{"slides": [` + slides.join(",") + "]}" }
 

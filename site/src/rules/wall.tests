@@ -1,5 +1,6 @@
 import math { pi }
 import ./curve { handles_along }
+import ./ellipses { ellipse_handles }
 import ./hard_walls { Tug, mangled }
 import ./shapes { Shape }
 
@@ -9,10 +10,6 @@ fn limacon(bulge: F64) -> Handles {
   handles_along(
     phase => Vector { x: 0.5 }.turned(phase) + Vector { x: 0.5 * bulge }.turned(2.0 * phase)
   )
-}
-
-fn ellipse(width: F64, height: F64) -> Handles {
-  handles_along(phase => Vector { x: width * phase.cos(), y: height * phase.sin() })
 }
 
 test "a dent is refused" {
@@ -26,22 +23,22 @@ test "an inner loop is refused, though it turns left all the way" {
 }
 
 test "a wall that's too large, too sharp, clockwise or no curve at all is refused" {
-  expect Wall.through(ellipse(1.8, 1.1)) is not none
-  expect Wall.through(ellipse(1.9, 1.1)) is none
-  expect Wall.through(ellipse(1.8, 1.2)) is none
-  expect Wall.through(ellipse(1.8, 0.2)) is none
-  expect Wall.through(ellipse(1.0, -1.0)) is none
-  expect Wall.through(ellipse(0.0, 0.0)) is none
-  expect Wall.through(ellipse(F64.nan(), 1.0)) is none
+  expect Wall.through(ellipse_handles(1.8, 1.1)) is not none
+  expect Wall.through(ellipse_handles(1.9, 1.1)) is none
+  expect Wall.through(ellipse_handles(1.8, 1.2)) is none
+  expect Wall.through(ellipse_handles(1.8, 0.2)) is none
+  expect Wall.through(ellipse_handles(1.0, -1.0)) is none
+  expect Wall.through(ellipse_handles(0.0, 0.0)) is none
+  expect Wall.through(ellipse_handles(F64.nan(), 1.0)) is none
 }
 
 // An ellipse's tightest radius is b² / a. A limaçon's least turning, over its greatest, is
 // (1 - 6k + 8k²) / (1 + 6k + 8k²), which is a hundredth when its bulge k is 0.23641.
 test "a wall is allowed just inside each limit, and refused just outside it" {
   (inside, outside) = each(
-    (ellipse(1.8399, 1.0), ellipse(1.8401, 1.0)),
-    (ellipse(1.0, 1.1899), ellipse(1.0, 1.1901)),
-    (ellipse(1.0, 0.2001), ellipse(1.0, 0.1999)),
+    (ellipse_handles(1.8399, 1.0), ellipse_handles(1.8401, 1.0)),
+    (ellipse_handles(1.0, 1.1899), ellipse_handles(1.0, 1.1901)),
+    (ellipse_handles(1.0, 0.2001), ellipse_handles(1.0, 0.1999)),
     (limacon(0.2364), limacon(0.2365)),
   )
 

@@ -7,7 +7,7 @@ import ../rules/bounce { Bounce }
 import ../rules/catalog { Catalog }
 import ../rules/cycle { Cycle, is_same_path }
 import ../rules/follow { followed }
-import ../rules/hard_walls { awkward_links, scene_of }
+import ../rules/hard_walls { awkward_links, dented, scene_of }
 import ../rules/sample_slides { plain_slide }
 import ../rules/scene { Scene }
 import ../rules/search { search }
@@ -78,7 +78,6 @@ test "a bad file gives a message, and leaves the talk and the table as they were
   file = saved_file(tab)
   add_slides(tab, ["Circle"])
   saved = tab.stored(:local, "talk")
-  dented = "0.5_0_0.7_0.7_0_1_-0.7_0.7_-1_0_-0.7_-0.7_0_-1_0.7_-0.7"
   (contents, message) = each<(List<u8>, Str)>(
     ([], "isn't a talk"),
     ([0xff, 0xfe], "isn't a talk"),

@@ -3,7 +3,7 @@ import ../helpers {
   card, center_of, corners_of, listed_paths, number_in, open_table, pressed_cards, rotation_of,
   route, shot_of, trace_of, wait_for_search,
 }
-import ../rules/search { search }
+import ../rules/search { found }
 import ../rules/shapes { Shape }
 
 with test_tabs
@@ -92,8 +92,7 @@ test "the power of ten that's shown is never less than the miss" {
 }
 
 test "the account gives each path's own worst miss" {
-  catalog = search(Catalog(Shape.ellipse.wall(), 11))
-  misses = catalog.order().map(index => catalog.cycles[index].worst_miss)
+  misses = found(Shape.ellipse.wall(), 11).map(cycle => cycle.worst_miss)
   expect misses.any(miss => miss > 1e-12)
   tab = open_table("ellipse", 11)
   for index, miss in misses {
