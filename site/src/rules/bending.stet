@@ -1,9 +1,10 @@
 // Ways to change a wall. Each goes as far as it can while the wall is still fit to play on.
-import ./curve { Curve, Handles, handle_count, handles_along, phase_of_handle }
-import ./vector { Vector, gap }
+import ./curve {
+  Curve, Handle, Handles, between, distance_between, handle_count, handles_along, phase_of_handle,
+}
+import ./vector { Vector }
 import ./wall { Wall, is_playable }
 
-pub type Handle = Int where 0 <= it < handle_count
 pub type Percent = Int where 0 <= it <= 100
 
 // How a handle got to where it was pulled, or that it couldn't.
@@ -91,20 +92,6 @@ fn circle_in_step_with(ellipse: Curve) -> Wall {
   Wall.through(handles_along(phase => first.turned(phase))) else panic("a circle is playable")
 }
 
-// Whether the wall is an ellipse already, so that easing it would change nothing.
-pub fn is_ellipse(wall: Wall) -> Bool {
-  claim result == every index, handle in wall.handles {
-    gap(handle, wall.curve.ellipse().at(phase_of_handle(index)).point) <= 1e-9
-  }
-
-  ellipse = wall.curve.ellipse()
-  for index, point in wall.handles {
-    if not (point.distance_to(ellipse.at(phase_of_handle(index)).point) <= 1e-9) { return false }
-  }
-
-  true
-}
-
 // Halves its way to the last good wall on the way to handles that don't make one. Making a wall
 // takes longer than testing its samples, so only the last is made.
 fn as_far_as_possible(wall: Wall, goal: Handles) -> Wall {
@@ -116,17 +103,4 @@ fn as_far_as_possible(wall: Wall, goal: Handles) -> Wall {
 
   if reached == 0.0 { return wall }
   Wall.through(between(wall.handles, goal, reached)) else wall
-}
-
-pub fn between(from: Handles, to: Handles, share: F64) -> Handles {
-  var handles = from
-  for index in 0..handle_count { handles[index] += (to[index] - from[index]) * share }
-  handles
-}
-
-// The furthest that any handle has to go.
-pub fn distance_between(from: Handles, to: Handles) -> F64 {
-  var most = 0.0
-  for index, handle in from { most = max(most, handle.distance_to(to[index])) }
-  most
 }

@@ -27,18 +27,8 @@ test "a pull off the picture stops at its edge" {
 }
 
 test "stretching a circle makes an ellipse, and pulling it doesn't" {
-  expect is_ellipse(stretch(Shape.circle.wall(), 1, Vector { x: 0.9, y: 0.7 }).wall)
-  expect not is_ellipse(pull(Shape.circle.wall(), 1, Vector { x: 0.8, y: 0.7 }).wall)
-}
-
-// An ellipse can take up three eighths of one handle's move, so the rest is how far out it is.
-test "a wall stops being an ellipse when any handle is 1e-9 from one" {
-  (handle, way) = (each(0..8), each(Vector { x: 1.0 }, Vector { y: -1.0 }))
-  for (error, is_still_one) in [(0.9e-9, true), (1.1e-9, false)] {
-    var handles = Shape.ellipse.wall().handles
-    handles[handle] += way * (error * 8.0 / 5.0)
-    expect is_ellipse(wall_of(handles)) == is_still_one
-  }
+  expect stretch(Shape.circle.wall(), 1, Vector { x: 0.9, y: 0.7 }).wall.is_ellipse()
+  expect not pull(Shape.circle.wall(), 1, Vector { x: 0.8, y: 0.7 }).wall.is_ellipse()
 }
 
 test "easing takes out a share of the bends" {
@@ -72,7 +62,7 @@ test "a wall that's been pulled about eases all the way to an ellipse" (
 ) {
   set_time_limit(120s)
   wall = mangled(shape, tugs)
-  expect is_ellipse(eased(wall, 0))
+  expect eased(wall, 0).is_ellipse()
   relaxed = handles_along(phase => wall.curve.ellipse().at(phase).point)
   is_a_wall = Wall.through(between(relaxed, wall.handles, F64(percent) / 100.0)) is not none
   expect error_in_easing(wall, percent) < (if is_a_wall { 1e-9 } else { pixel })
@@ -80,7 +70,7 @@ test "a wall that's been pulled about eases all the way to an ellipse" (
 
 test "a wall whose ellipse just touches the picture's edge still relaxes into an ellipse" {
   wall = mangled(:cushion, [1, 5].map(handle => Tug { handle, x: 0, y: 3, is_stretch: true }))
-  expect is_ellipse(eased(wall, 0)) and error_in_easing(wall, 0) < 1e-4
+  expect eased(wall, 0).is_ellipse() and error_in_easing(wall, 0) < 1e-4
 }
 
 // How far the eased wall's handles are from that share of the way between its ellipse and itself.
@@ -131,7 +121,7 @@ fn sharpest_halfway(seed: u8) -> Wall {
 test "any wall that's too sharp halfway follows the Bend slider all the way" {
   set_time_limit(120s)
   wall = sharpest_halfway(u8(each(0..30)))
-  expect is_ellipse(eased(wall, 0))
+  expect eased(wall, 0).is_ellipse()
   for percent in 0..=100 by 10 { expect error_in_easing(wall, Percent(percent)) < pixel }
 }
 

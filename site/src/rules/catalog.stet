@@ -1,5 +1,4 @@
 // The list of closed paths that the page shows. Anything may propose a path, and this decides.
-import ./bending { is_ellipse }
 import ./cycle { Cycle, Period, are_one_path, is_repeat, is_same_path, matches }
 import ./polygon { doubt_in_trace, trace_round }
 import ./vector { Vector }
@@ -31,10 +30,10 @@ pub type Catalog {
   }
   // By Poncelet's theorem, an ellipse's paths come in families, apart from its two axes. They're
   // all neutral, and a family is known by its rotation and its length, so each is listed once.
-  claim if @period >= 3 and is_ellipse(@wall) {
+  claim if @period >= 3 and @wall.is_ellipse() {
     every cycle in @cycles { cycle.stability() == :neutral and cycle.trace == 2.0 }
   }
-  claim if @period >= 3 and is_ellipse(@wall) {
+  claim if @period >= 3 and @wall.is_ellipse() {
     every later in 0..@cycles.size {
       every earlier in 0..later {
         @cycles[earlier].turns() != @cycles[later].turns()
@@ -94,7 +93,7 @@ pub proof fn no_label_is_in_doubt(catalog: Catalog, index: Size) {
 
 // The opposite harm: a path is called neutral, though its trace is clearly on one side.
 pub proof fn no_clear_label_is_withheld(catalog: Catalog, index: Size, error: F64) {
-  require index < catalog.cycles.size and (catalog.period == 2 or not is_ellipse(catalog.wall))
+  require index < catalog.cycles.size and (catalog.period == 2 or not catalog.wall.is_ellipse())
 
   spec cycle = catalog.cycles[index]
   spec trace = trace_round(catalog.wall, cycle.phases)

@@ -7,6 +7,7 @@ import ./vector { Vector }
 pub const handle_count = 8
 const wave_count = handle_count / 2
 
+pub type Handle = Int where 0 <= it < handle_count
 pub type Handles = [Vector; handle_count]
 
 // One term of the series. The first wave alone draws an ellipse, and the others bend it.
@@ -138,4 +139,18 @@ pub fn handles_along(point_at: fn(F64) -> Vector) -> Handles {
   var handles = [Vector {}; handle_count]
   for index in 0..handle_count { handles[index] = point_at(phase_of_handle(index)) }
   handles
+}
+
+// The handles that are this share of the way from one set to another.
+pub fn between(from: Handles, to: Handles, share: F64) -> Handles {
+  var handles = from
+  for index in 0..handle_count { handles[index] += (to[index] - from[index]) * share }
+  handles
+}
+
+// The furthest that any handle has to go.
+pub fn distance_between(from: Handles, to: Handles) -> F64 {
+  var most = 0.0
+  for index, handle in from { most = max(most, handle.distance_to(to[index])) }
+  most
 }

@@ -1,6 +1,5 @@
 // A closed path, and the tests that it has to pass to be listed.
 import math { tau }
-import ./bending { is_ellipse }
 import ./bounce { Bounce, Shot }
 import ./families { has_families }
 import ./polygon { doubt_in_place, doubt_in_trace, trace_round }
@@ -71,7 +70,7 @@ pub spec fn Cycle.is_measured_on(self, wall: Wall) -> Bool {
 // An ellipse's families have a trace of 2. Any other path's was worked out on this wall, and has
 // been through the rule for doubt.
 pub spec fn Cycle.is_labeled_on(self, wall: Wall) -> Bool {
-  if @phases.size >= 3 and is_ellipse(wall) { return @trace == 2.0 }
+  if @phases.size >= 3 and wall.is_ellipse() { return @trace == 2.0 }
   doubt = doubt_in_trace(wall, @phases) else F64.infinity()
   identical(@trace, beyond_doubt(trace_round(wall, @phases), doubt))
 }

@@ -1,7 +1,7 @@
 // What's listed where rounding leaves a path's label or its place in doubt. That's mostly on walls
 // that are all but ellipses. polygon.stet estimates the doubt, and cycle.stet and catalog.stet use
 // it.
-import ./bending { eased, is_ellipse }
+import ./bending { eased }
 import ./catalog { Catalog }
 import ./curve { handles_along }
 import ./cycle { Cycle, Period }
@@ -53,7 +53,7 @@ fn slid(point_at: fn(F64) -> Vector, slide: F64) -> Wall {
 
 test "a wall that only rounding tells from an ellipse has no stable or unstable path" {
   wall = slid(phase => on_ellipse(1.8, 0.6, phase), 1e-8)
-  expect not is_ellipse(wall)
+  expect not wall.is_ellipse()
   cycles = search(Catalog(wall, 7)).cycles
   expect cycles.size == 3 and cycles.all(cycle => cycle.stability() == :neutral)
 }

@@ -2,7 +2,6 @@
 // families. Jacobi's elliptic functions give them all, since each bounce of a path adds the same
 // stride to their argument.
 import math { pi, tau }
-import ./bending { is_ellipse }
 import ./scatter { scattered }
 import ./wall { Wall }
 
@@ -10,7 +9,7 @@ import ./wall { Wall }
 // family can be retraced.
 const members_for_each_family = 150
 
-pub fn has_families(wall: Wall, bounces: Int) -> Bool { bounces > 2 and is_ellipse(wall) }
+pub fn has_families(wall: Wall, bounces: Int) -> Bool { bounces > 2 and wall.is_ellipse() }
 
 // The phases of many members of each family.
 pub fn family_members(wall: Wall, bounces: Size) -> List<List<F64>> {

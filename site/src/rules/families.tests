@@ -75,7 +75,7 @@ test "any ellipse lists only its families, each once and as neutral" (
   })
 
   wall = wall_of(handles)
-  if not is_ellipse(wall) { return }
+  if not wall.is_ellipse() { return }
   cycles = search(Catalog(wall, period)).cycles
   expect not cycles.is_empty() and cycles.all(cycle => cycle.stability() == :neutral)
   expected = turns_of_families(ellipse, period)

@@ -5,8 +5,7 @@
 // in parts, each so short that the path hardly moves and every stiffness keeps its sign and roughly
 // its size. The parts shrink as the path nears another, and the two are never confused.
 import math { pi, tau }
-import ./bending { between, distance_between }
-import ./curve { Curve, Handles }
+import ./curve { Curve, Handles, between, distance_between }
 import ./cycle { is_repeat }
 import ./matrix { largest }
 import ./polygon { slopes_of_length }

@@ -1,6 +1,6 @@
 // Walls that are hard to play on, for tests.
-import ./bending { Handle, pull, stretch }
-import ./curve { Handles }
+import ./bending { pull, stretch }
+import ./curve { Handle, Handles }
 import ./scene { Scene }
 import ./shapes { Shape }
 import ./vector { Vector }

@@ -1,4 +1,5 @@
-import ./bending { Handle, pull }
+import ./bending { pull }
+import ./curve { Handle }
 
 test "a scene reads back exactly" (
   shape: Shape,

@@ -1,5 +1,4 @@
 import math { pi }
-import ./bending { is_ellipse }
 import ./bounce { Bounce }
 import ./curve { handles_along }
 import ./cycle { Cycle }
@@ -105,7 +104,7 @@ test "on any wall, a listed path has equal angles, and the trace and rotation th
     }
 
     // A trace that was in doubt is shown as 2, but the shots measure it at the corners as they are.
-    was_in_doubt = cycle.trace.abs() == 2.0 and not is_ellipse(wall)
+    was_in_doubt = cycle.trace.abs() == 2.0 and not wall.is_ellipse()
     trace = if was_in_doubt { trace_round(wall, cycle.phases) } else { cycle.trace }
 
     // A change may swell and shrink again within a lap, and the shots' own errors go by its square.

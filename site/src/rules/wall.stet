@@ -1,9 +1,9 @@
 // A wall is a curve that's fit to play on: convex, free of corners, and inside the picture.
 import math { tau }
 import ./convexity { is_shown_convex, turns_left_everywhere }
-import ./curve { Curve, Handles, Spot }
+import ./curve { Curve, Handles, Spot, phase_of_handle }
 import ./scene { code_of_wall, read_wall }
-import ./vector { Vector }
+import ./vector { Vector, gap }
 
 // How far a wall may reach from the middle of the picture. The plain circle's radius is 1.
 pub const reach = Vector { x: 1.84, y: 1.19 }
@@ -118,6 +118,20 @@ fn measure(curve: Curve) -> List<F64> {
   }
 
   distances
+}
+
+// Whether the wall has no bends, so that the Bend slider would change nothing.
+pub fn Wall.is_ellipse(self) -> Bool {
+  claim result == every index, handle in @handles {
+    gap(handle, @curve.ellipse().at(phase_of_handle(index)).point) <= 1e-9
+  }
+
+  ellipse = @curve.ellipse()
+  for index, point in @handles {
+    if not (point.distance_to(ellipse.at(phase_of_handle(index)).point) <= 1e-9) { return false }
+  }
+
+  true
 }
 
 pub fn Wall.length(self) -> F64 { @distances[sample_count] }

@@ -1,7 +1,7 @@
 import math { pi }
 import ./curve { handles_along }
 import ./ellipses { ellipse_handles }
-import ./hard_walls { Tug, mangled }
+import ./hard_walls { Tug, mangled, wall_of }
 import ./shapes { Shape }
 
 // This family is known to be convex just while `bulge` is under a quarter, and to have an inner
@@ -77,6 +77,16 @@ test "a curve whose samples only just pass is a wall, and keeps its limits betwe
   }
 
   expect swept.is_near(tau, 1e-9)
+}
+
+// An ellipse can take up three eighths of one handle's move, so the rest is how far out it is.
+test "a wall stops being an ellipse when any handle is 1e-9 from one" {
+  (handle, way) = (each(0..8), each(Vector { x: 1.0 }, Vector { y: -1.0 }))
+  for (error, is_still_one) in [(0.9e-9, true), (1.1e-9, false)] {
+    var handles = Shape.ellipse.wall().handles
+    handles[handle] += way * (error * 8.0 / 5.0)
+    expect wall_of(handles).is_ellipse() == is_still_one
+  }
 }
 
 test "an ellipse has the length that the tables give" {

@@ -1,7 +1,6 @@
 // The keyboard's shortcuts, for a lecturer whose hand isn't on the mouse.
 import browser
 import widgets/shortcuts { Command }
-import ../rules/bending { is_ellipse }
 import ./drag
 import ./history
 import ./play
@@ -72,7 +71,7 @@ fn run(action: Action) {
     :step => play.step()
     :restart => play.restart()
     :twin => play.set_twin(not play.has_twin)
-    :dissolve => if not is_ellipse(setup.design) { setup.toggle_dissolve() }
+    :dissolve => if not setup.design.is_ellipse() { setup.toggle_dissolve() }
     :undo => history.go_back()
     :redo => history.go_forward()
     :cancel => if drag.grip is none { presenting.leave() } else { drag.cancel() }

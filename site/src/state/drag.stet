@@ -1,8 +1,9 @@
 // What a pointer is dragging, on the table or on the chart. Points are in the table's own units, or
 // in the chart's.
 import ../rules/aim
-import ../rules/bending { Handle, Outcome, Pulled }
+import ../rules/bending { Outcome, Pulled }
 import ../rules/choice { Choice }
+import ../rules/curve { Handle }
 import ../rules/portrait { shot_at }
 import ../rules/scene { Scene }
 import ../rules/vector { Vector }

@@ -1,8 +1,9 @@
 // What the person has chosen: the wall, the shot, how soon a path has to close, and which path.
 import router
-import ../rules/bending { Handle, Percent, eased, walls_along }
+import ../rules/bending { Percent, eased, walls_along }
 import ../rules/bounce { Shot }
 import ../rules/choice { Choice }
+import ../rules/curve { Handle }
 import ../rules/cycle { Period }
 import ../rules/follow { followed }
 import ../rules/scene { Scene }

@@ -1,6 +1,5 @@
 // The moving ball on the table, and the controls that play it.
 import icons { Icon }
-import ../rules/bending { is_ellipse }
 import ../rules/bounce { Bounce }
 import ../rules/flight { Flight }
 import ../rules/playback { Preview, Speed }
@@ -120,7 +119,7 @@ pub view Readouts() {
     }
   </p>
   <p class="readout verdict">
-    if is_ellipse(setup.wall) {
+    if setup.wall.is_ellipse() {
       <strong class="orderly">"Orderly"</strong>
       <span>"an ellipse has no chaos"</span>
     } else if play.sensitivity.is_chaotic() {

@@ -1,7 +1,7 @@
 // The wall's handles, and the controls that bend the whole of it.
 import icons { Icon }
-import ../rules/bending { Handle, Percent, is_ellipse }
-import ../rules/curve { handle_count }
+import ../rules/bending { Percent }
+import ../rules/curve { Handle, handle_count }
 import ../rules/vector { Vector }
 import ../state/drag
 import ../state/setup
@@ -52,7 +52,7 @@ pub view WallHint() {
 }
 
 pub view BendControls() {
-  live has_no_bends = is_ellipse(setup.design)
+  live has_no_bends = setup.design.is_ellipse()
   live tip = if @has_no_bends {
     "An ellipse has no bends. Drag a handle to give it some."
   } else {
