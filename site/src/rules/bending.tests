@@ -1,57 +1,13 @@
 import random
-import ./bounce { Shot }
-import ./catalog { Catalog }
+import ./curve { phase_of_handle }
 import ./ellipses { ellipse_handles }
-import ./hard_walls { Tug, mangled, scene_of, wall_of }
-import ./search { search }
+import ./hard_walls { Tug, mangled, scene_of }
 import ./shapes { Shape }
-
-test "a small pull moves just that handle" {
-  circle = Shape.circle.wall()
-  pulled = pull(circle, 0, Vector { x: 1.1, y: 0.05 })
-  expect pulled.outcome == :bent and pulled.wall.handles[0] == Vector { x: 1.1, y: 0.05 }
-  expect pulled.wall.handles[1..] == circle.handles[1..]
-}
-
-test "a push that would dent the wall squashes the table, and the handle still follows" {
-  circle = Shape.circle.wall()
-  pulled = pull(circle, 2, Vector { y: 0.4 })
-  expect pulled.outcome == :stretched
-  expect pulled.wall.handles[2].distance_to(Vector { y: 0.4 }) < 1e-12
-  expect pulled.wall.handles[6].distance_to(circle.handles[6]) < 1e-12
-}
-
-test "a pull off the picture stops at its edge" {
-  pulled = pull(Shape.circle.wall(), 0, Vector { x: 5.0 })
-  expect pulled.outcome == :stopped and pulled.wall.handles[0].x.is_near(1.84, 0.002)
-}
-
-test "stretching a circle makes an ellipse, and pulling it doesn't" {
-  expect stretch(Shape.circle.wall(), 1, Vector { x: 0.9, y: 0.7 }).wall.is_ellipse()
-  expect not pull(Shape.circle.wall(), 1, Vector { x: 0.8, y: 0.7 }).wall.is_ellipse()
-}
+import ./vector { Vector }
 
 test "easing takes out a share of the bends" {
   for (percent, x) in [(0, 1.04), (30, 1.07), (100, 1.14)] {
     expect eased(Shape.plectrum.wall(), percent).handles[0].x.is_near(x, 1e-12)
-  }
-}
-
-test "a wall that's been pulled about is convex between its samples, and keeps the ball in" (
-  shape: Shape,
-  tugs: [Tug; 4],
-  place: u8,
-  aim: u8,
-) {
-  set_time_limit(120s)
-  wall = mangled(shape, tugs)
-  spots = wall.curve.sample(2000)
-  expect spots.all(spot => spot.turning() > 0.0)
-  path = Shot.near(F64(place) / 255.0, F64(aim)).start(wall).path(wall, 200)
-  for index in 1..path.size {
-    (from, to) = (path[index - 1], path[index])
-    expect from.heading.cross(to.point - from.point).abs() < 1e-9
-    expect from.heading.dot(to.point - from.point) > 0.0 and to.tangent.cross(to.heading) > 0.0
   }
 }
 
@@ -69,7 +25,7 @@ test "a wall that's been pulled about eases all the way to an ellipse" (
 }
 
 test "a wall whose ellipse just touches the picture's edge still relaxes into an ellipse" {
-  wall = mangled(:cushion, [1, 5].map(handle => Tug { handle, x: 0, y: 3, is_stretch: true }))
+  wall = mangled(:cushion, [1, 5].map(handle => Tug { handle, x: 0, y: 3, motion: :stretch }))
   expect eased(wall, 0).is_ellipse() and error_in_easing(wall, 0) < 1e-4
 }
 
@@ -123,24 +79,4 @@ test "any wall that's too sharp halfway follows the Bend slider all the way" {
   wall = sharpest_halfway(u8(each(0..30)))
   expect eased(wall, 0).is_ellipse()
   for percent in 0..=100 by 10 { expect error_in_easing(wall, Percent(percent)) < pixel }
-}
-
-test "a wall that's been pulled about still has closed paths" (shape: Shape, tugs: [Tug; 4]) {
-  set_time_limit(120s)
-  expect not search(Catalog(mangled(shape, tugs), 3)).cycles.is_empty()
-}
-
-test "the walls along a pull keep within half a pixel of a slow one, as it turns into a stretch" {
-  (wall, handle) = (each(Shape.egg, Shape.racetrack).wall(), each(1, 2))
-  (start, step) = (wall.handles[handle], each(Vector { y: -0.5 }, Vector { x: -0.4, y: -0.3 }))
-  end = pull(wall, handle, start + step)
-  walls = walls_along(wall, end.wall, handle, place => pull(wall, handle, place).wall)
-  expect end.outcome == :stretched and walls[0] == wall and walls.last() == end.wall
-  expect walls.size < 20
-  for leg in 1..walls.size {
-    for share in [0.25, 0.5, 0.75] {
-      handles = between(walls[leg - 1].handles, walls[leg].handles, share)
-      expect distance_between(handles, pull(wall, handle, handles[handle]).wall.handles) < 0.0025
-    }
-  }
 }

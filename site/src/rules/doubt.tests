@@ -16,8 +16,8 @@ import ./wall { Wall }
 // At 40 digits, the slope of the length has a double root at the diagonal, so its trace is just 2.
 test "two paths that have just merged are one neutral path" {
   tugs = [
-    Tug { handle: 1, x: -1, y: 1, is_stretch: true },
-    Tug { handle: 1, x: 1, y: -1, is_stretch: false },
+    Tug { handle: 1, x: -1, y: 1, motion: :stretch },
+    Tug { handle: 1, x: 1, y: -1, motion: :pull },
   ]
   cycles = found(mangled(:circle, tugs), 2)
   expect cycles.map(cycle => cycle.stability().label) == ["Stable", "Unstable", "Neutral"]

@@ -1,6 +1,7 @@
 import random
-import ./bending { Percent, eased, pull }
+import ./bending { Percent, eased }
 import ./hard_walls { Tug, mangled }
+import ./pulling { pull }
 import ./shapes { Shape }
 
 // This shot draws a triangle in the circle, and each side's length is the root of 3.

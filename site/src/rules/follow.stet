@@ -9,6 +9,8 @@ import ./curve { Curve, Handles, between, distance_between }
 import ./cycle { is_repeat }
 import ./matrix { largest }
 import ./polygon { slopes_of_length }
+import ./pulling { Grasp }
+import ./vector { Vector }
 import ./wall { Wall }
 
 // These are distances that a handle goes. Two paths that can't be told apart in a short part have
@@ -161,4 +163,35 @@ fn Balance.near(curve: Curve, guess: [F64], held: [F64]) -> Balance? {
 
 fn slid(phases: [F64], way: [F64], amount: F64) -> List<F64> {
   List.filled_by(phases.size, index => phases[index] + amount * way[index])
+}
+
+// A handle's move is cut into legs. One counts as straight if the wall strays from it by no more
+// than a tenth of a pixel.
+const most_straying = 0.0005
+
+// A leg isn't cut once the handle goes no more than a pixel in it.
+const shortest_leg = 0.005
+
+// The walls that a slow move of a handle passes through, from the first to the last, with a
+// straight move between each and the next. A pull isn't straight, since it turns into a stretch.
+pub fn walls_along(from: Wall, to: Wall, grasp: Grasp) -> List<Wall> {
+  var walls: List<Wall> = [from]
+  var reached = from.handles[grasp.handle]
+  var ahead: List<(Vector, Wall)> = [(to.handles[grasp.handle], to)]
+  while ahead.pop() is some((place, wall)) {
+    if reached.distance_to(place) > shortest_leg {
+      middle = (reached + place) / 2.0
+      halfway = grasp.moved_to(middle).wall
+      straight = between(walls[walls.size - 1].handles, wall.handles, 0.5)
+      if distance_between(halfway.handles, straight) > most_straying {
+        ahead.extend([(place, wall), (middle, halfway)])
+        continue
+      }
+    }
+
+    reached = place
+    walls.push(wall)
+  }
+
+  walls
 }

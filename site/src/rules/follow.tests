@@ -1,12 +1,12 @@
 import random
-import ./bending { eased, pull, stretch, walls_along }
+import ./bending { eased }
 import ./catalog { Catalog }
 import ./cycle { Cycle, is_repeat, is_same_path }
 import ./hard_walls { Tug, mangled }
 import ./matrix { Matrix }
+import ./pulling { pull, stretch }
 import ./search { search }
 import ./shapes { Shape }
-import ./vector { Vector }
 
 // The model moves the wall in this many equal parts, and mends the path's angles after each. It
 // shares only the curve and the solving of equations with the code that it checks.
@@ -94,7 +94,7 @@ fn compare(walls: [Wall], curves: [Curve], edit dice: random.Rng) -> Int {
 
 // Half of these keep their table's symmetry, under which paths merge and split.
 fn some_wall(edit dice: random.Rng) -> Wall {
-  tug = Tug { handle: dice.below(8), x: 3, y: -2, is_stretch: false }
+  tug = Tug { handle: dice.below(8), x: 3, y: -2, motion: :pull }
   mangled(Shape.all[2 + dice.below(5)], if dice.below(2) == 0 { [tug] } else { [] })
 }
 
@@ -106,7 +106,7 @@ test "one move of a handle, of any size, takes a path where a very slow move doe
     step = Vector { x: size }.turned(tau * F64(dice.below(8)) / 8.0)
     curves = slowly(share => pull(wall, handle, wall.handles[handle] + step * share).wall.handles)
     to = pull(wall, handle, wall.handles[handle] + step).wall
-    walls = walls_along(wall, to, handle, place => pull(wall, handle, place).wall)
+    walls = walls_along(wall, to, Grasp { wall, handle, motion: :pull })
     clear += compare(walls, curves, edit dice)
   }
 
@@ -178,5 +178,20 @@ test "a path that merges into a shorter one, repeated, has ceased" {
   for cycle in bow_ties {
     expect listed_after(cycle, [plectrum, eased(plectrum, 85)]).size == 1
     expect followed(cycle.phases, [plectrum, eased(plectrum, 84)]) is none
+  }
+}
+
+test "the walls along a pull keep within half a pixel of a slow one, as it turns into a stretch" {
+  (wall, handle) = (each(Shape.egg, Shape.racetrack).wall(), each(1, 2))
+  (start, step) = (wall.handles[handle], each(Vector { y: -0.5 }, Vector { x: -0.4, y: -0.3 }))
+  end = pull(wall, handle, start + step)
+  walls = walls_along(wall, end.wall, Grasp { wall, handle, motion: :pull })
+  expect end.outcome == :stretched and walls[0] == wall and walls.last() == end.wall
+  expect walls.size < 20
+  for leg in 1..walls.size {
+    for share in [0.25, 0.5, 0.75] {
+      handles = between(walls[leg - 1].handles, walls[leg].handles, share)
+      expect distance_between(handles, pull(wall, handle, handles[handle]).wall.handles) < 0.0025
+    }
   }
 }

@@ -1,23 +1,19 @@
 // Walls that are hard to play on, for tests.
-import ./bending { pull, stretch }
 import ./curve { Handle, Handles }
+import ./pulling { Grasp, Motion }
 import ./scene { Scene }
 import ./shapes { Shape }
 import ./vector { Vector }
 import ./wall { Wall }
 
-pub data Tug { handle: Handle, x: i8, y: i8, is_stretch: Bool }
+pub data Tug { handle: Handle, x: i8, y: i8, motion: Motion }
 
 // Most tugs go too far, so these walls tend to be as flat or as sharp as a wall may be.
 pub fn mangled(shape: Shape, tugs: [Tug]) -> Wall {
   var wall = shape.wall()
   for tug in tugs {
     target = wall.handles[tug.handle] + Vector { x: F64(tug.x), y: F64(tug.y) } / 60.0
-    wall = (if tug.is_stretch {
-      stretch(wall, tug.handle, target)
-    } else {
-      pull(wall, tug.handle, target)
-    }).wall
+    wall = Grasp { wall, handle: tug.handle, motion: tug.motion }.moved_to(target).wall
   }
 
   wall

@@ -1,5 +1,5 @@
-import ./bending { pull }
 import ./curve { Handle }
+import ./pulling { pull }
 
 test "a scene reads back exactly" (
   shape: Shape,

@@ -1,7 +1,7 @@
 // A wall is a curve that's fit to play on: convex, free of corners, and inside the picture.
 import math { tau }
 import ./convexity { is_shown_convex, turns_left_everywhere }
-import ./curve { Curve, Handles, Spot, phase_of_handle }
+import ./curve { Curve, Handles, Spot, between, phase_of_handle }
 import ./scene { code_of_wall, read_wall }
 import ./vector { Vector, gap }
 
@@ -45,6 +45,19 @@ pub fn Wall.through(handles: Handles) -> Wall? {
   curve = Curve.through(handles)
   if not (is_playable(curve) and is_shown_convex(curve)) { return none }
   Wall { handles, curve, distances: measure(curve) }
+}
+
+// Halves its way to the last good wall on the way to handles that don't make one. Making a wall
+// takes longer than testing its samples, so only the last is made.
+pub fn as_far_as_possible(wall: Wall, goal: Handles) -> Wall {
+  var reached = 0.0, step = 0.5
+  for _ in 0..12 {
+    if is_playable(Curve.through(between(wall.handles, goal, reached + step))) { reached += step }
+    step /= 2.0
+  }
+
+  if reached == 0.0 { return wall }
+  Wall.through(between(wall.handles, goal, reached)) else wall
 }
 
 // The curve's ellipse has to be an oval too, so that any wall can be relaxed into its ellipse.

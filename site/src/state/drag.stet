@@ -1,13 +1,12 @@
 // What a pointer is dragging, on the table or on the chart. Points are in the table's own units, or
 // in the chart's.
 import ../rules/aim
-import ../rules/bending { Outcome, Pulled }
 import ../rules/choice { Choice }
 import ../rules/curve { Handle }
 import ../rules/portrait { shot_at }
+import ../rules/pulling { Grasp, Motion, Outcome }
 import ../rules/scene { Scene }
 import ../rules/vector { Vector }
-import ../rules/wall { Wall }
 import ./history
 import ./setup
 
@@ -63,38 +62,35 @@ pub fn press_chart(pointer: Int, point: Vector) {
   move(pointer, point)
 }
 
-pub fn move(pointer: Int, point: Vector, is_stretch: Bool = false) {
+// With Shift held, a wall's handle only stretches the table.
+pub fn motion_with(shift: Bool) -> Motion {
+  if shift { :stretch } else { :pull }
+}
+
+pub fn move(pointer: Int, point: Vector, motion: Motion = :pull) {
   held = @hold else return
   if held.pointer != pointer { return }
   target = point + held.offset
   match held.grip {
     :ball => setup.aim(aim.slid_toward(setup.wall, setup.shot, target))
     :arrow => setup.aim(aim.aimed_at(setup.wall, setup.shot, target))
-    :wall(handle) => move_handle(held.before.wall(), handle, target, is_stretch)
+    :wall(handle) => move_handle(Grasp { wall: held.before.wall(), handle, motion }, target)
     :chart => setup.aim(shot_at(target))
   }
 }
 
-pub fn step_handle(handle: Handle, step: Vector, is_stretch: Bool) {
+pub fn step_handle(handle: Handle, step: Vector, motion: Motion) {
   // The eased wall is about to take the place of the one that was drawn.
   if setup.bend < 100 { history.end_step() }
-  move_handle(setup.wall, handle, setup.wall.handles[handle] + step, is_stretch)
+  move_handle(Grasp { wall: setup.wall, handle, motion }, setup.wall.handles[handle] + step)
 }
 
-fn move_handle(from: Wall, handle: Handle, target: Vector, is_stretch: Bool) {
+fn move_handle(grasp: Grasp, target: Vector) {
   // A mere click mustn't reset the Bend slider.
-  if target.distance_to(setup.wall.handles[handle]) < 1e-9 { return }
-  pulled = pull(from, handle, target, is_stretch)
-  setup.reshape(pulled.wall, handle, place => pull(from, handle, place, is_stretch).wall)
+  if target.distance_to(setup.wall.handles[grasp.handle]) < 1e-9 { return }
+  pulled = grasp.moved_to(target)
+  setup.reshape(pulled.wall, grasp)
   report(pulled.outcome)
-}
-
-fn pull(wall: Wall, handle: Handle, target: Vector, is_stretch: Bool) -> Pulled {
-  if is_stretch {
-    bending.stretch(wall, handle, target)
-  } else {
-    bending.pull(wall, handle, target)
-  }
 }
 
 action report(outcome: Outcome) {

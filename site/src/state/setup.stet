@@ -1,13 +1,12 @@
 // What the person has chosen: the wall, the shot, how soon a path has to close, and which path.
 import router
-import ../rules/bending { Percent, eased, walls_along }
+import ../rules/bending { Percent, eased }
 import ../rules/bounce { Shot }
 import ../rules/choice { Choice }
-import ../rules/curve { Handle }
 import ../rules/cycle { Period }
-import ../rules/follow { followed }
+import ../rules/follow { followed, walls_along }
+import ../rules/pulling { Grasp }
 import ../rules/scene { Scene }
-import ../rules/vector { Vector }
 import ../rules/wall { Wall }
 import ./history
 
@@ -44,11 +43,11 @@ pub fn choose(wall: Wall) {
   restore(Scene { ..@scene, design: wall, bend: 100 }, @choice)
 }
 
-// A handle has moved to make this wall, and `wall_at` gives the wall for each place on its way.
-pub fn reshape(wall: Wall, handle: Handle, wall_at: fn(Vector) -> Wall) {
+// A handle has moved to make this wall.
+pub fn reshape(wall: Wall, grasp: Grasp) {
   dissolve.stop()
   if @pinned.cycles.first() is some(cycle) {
-    @choice = Choice.of(100, followed(cycle.phases, walls_along(@wall, wall, handle, wall_at)))
+    @choice = Choice.of(100, followed(cycle.phases, walls_along(@wall, wall, grasp)))
   } else if @choice.is_made() {
     @choice = Choice.of(100, none)
   }

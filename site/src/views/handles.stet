@@ -30,7 +30,7 @@ fn press_key(handle: Handle, event: KeyEvent) {
   if event.alt or event.ctrl or event.meta { return }
   direction = direction_of(event.key) else return
   event.prevent_default()
-  drag.step_handle(handle, direction * key_step, event.shift)
+  drag.step_handle(handle, direction * key_step, drag.motion_with(event.shift))
 }
 
 table direction_of(key: Str) -> Vector? {

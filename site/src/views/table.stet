@@ -41,7 +41,11 @@ view Stage() {
           drag.press_table(event.id, picture.point_under(event), picture.reach_of(event))
         }
       }
-      on.pointermove={drag.move(event.id, picture.point_under(event), is_stretch: event.shift)}
+      on.pointermove={drag.move(
+        event.id,
+        picture.point_under(event),
+        motion: drag.motion_with(event.shift),
+      )}
       on.pointerup={drag.release(event.id)}
       on.pointercancel={drag.interrupt(event.id)}
     >
