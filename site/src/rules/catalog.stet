@@ -61,6 +61,17 @@ pub spec fn Catalog.grew_from(self, earlier: Catalog) -> Bool {
 
 pub fn Catalog.new(wall: Wall, period: Period) -> Catalog { Catalog { wall, period, cycles: [] } }
 
+// A list of just the path with these phases. It's empty if there are none, or if the path doesn't
+// close on this wall as it is, since it isn't slid to fit.
+pub fn Catalog.of_path(wall: Wall, period: Period, path: List<F64>?) -> Catalog {
+  claim identical(result.wall, wall) and result.period == period
+  claim result.cycles.size <= if path is none { 0 } else { 1 }
+
+  var catalog = Catalog(wall, period)
+  if path is some(phases) { catalog.propose(phases) }
+  catalog
+}
+
 // Lists the path that bounces at these phases, if it really closes and is new.
 pub fn Catalog.propose(edit self, phases: [F64]) {
   claim @grew_from(old self) and @cycles.size <= old @cycles.size + 1

@@ -1,7 +1,5 @@
 // The closed path that the person has chosen, if any.
 import ./bending { Percent, eased }
-import ./catalog { Catalog }
-import ./cycle { Period }
 import ./follow { followed }
 import ./wall { Wall }
 
@@ -14,16 +12,31 @@ pub type Choice { home: Percent = 100, courses: Map<Percent, Course> = Map() }
 
 pub fn Choice.unmade() -> Choice { Choice {} }
 
-// With no phases, it's a path that has been lost.
-pub fn Choice.of(home: Percent, phases: List<F64>?) -> Choice {
-  Choice { home, courses: Map.of([home], bend => (bend, course_of(phases))) }
+pub fn Choice.of(home: Percent, phases: [F64]) -> Choice { starting(home, :through(phases)) }
+
+// A path was chosen, but it didn't last as far as this wall.
+pub fn Choice.lost(home: Percent) -> Choice { starting(home, :lost) }
+
+// What's left of a path on the first of these walls, once it's been followed to the last.
+pub fn Choice.carried(home: Percent, phases: [F64], walls: [Wall]) -> Choice {
+  starting(home, course_after(phases, walls))
 }
 
-fn course_of(phases: List<F64>?) -> Course {
-  if phases is some(found) { :through(found) } else { :lost }
+fn starting(home: Percent, course: Course) -> Choice {
+  Choice { home, courses: Map.of([home], bend => (bend, course)) }
 }
 
+fn course_after(phases: [F64], walls: [Wall]) -> Course {
+  if followed(phases, walls) is some(there) { :through(there) } else { :lost }
+}
+
+// It's still made while its path is lost.
 pub fn Choice.is_made(self) -> Bool { @courses.has(@home) }
+
+// The path's bounces at a Bend that it has been followed to, unless it's lost there.
+pub fn Choice.phases_at(self, bend: Percent) -> List<F64>? {
+  if @courses.get(bend) is some(:through(phases)) { phases } else { none }
+}
 
 // Follows the path as far as this Bend, 1% at a time.
 pub fn Choice.follow(edit self, design: Wall, goal: Percent) {
@@ -39,18 +52,8 @@ pub fn Choice.follow(edit self, design: Wall, goal: Percent) {
     if @courses.has(to) { continue }
     course = @courses.get(from) else return
     @courses[to] = match course {
-      :through(phases) => course_of(followed(phases, [eased(design, from), eased(design, to)]))
+      :through(phases) => course_after(phases, [eased(design, from), eased(design, to)])
       :lost => :lost
     }
   }
-}
-
-// A list of just the path at this Bend, which is empty if there's none or it doesn't close on the
-// wall.
-pub fn Choice.retraced(self, bend: Percent, wall: Wall, period: Period) -> Catalog {
-  claim identical(result.wall, wall) and result.period == period and result.cycles.size <= 1
-
-  var catalog = Catalog(wall, period)
-  if @courses.get(bend) is some(:through(phases)) { catalog.propose(phases) }
-  catalog
 }

@@ -2,7 +2,7 @@
 import json { Json }
 import ./catalog { Catalog }
 import ./choice { Choice }
-import ./cycle { Cycle, is_same_path, longest_period }
+import ./cycle { longest_period }
 import ./frame { Frame }
 import ./playback { Preview, Speed }
 import ./scene { Scene }
@@ -34,15 +34,12 @@ pub Setting is Json
 pub data Slide { caption: Caption, layout: Layout, setting: Setting }
 pub Slide is Json
 
-// A list of just the chosen path, which is empty if there's none or it doesn't close on this wall.
-// The path isn't slid to fit the wall, since it would then be another path than the one saved.
+// A list of just the slide's path, if it has one that closes on its wall.
 pub fn Setting.retraced(self) -> Catalog {
   claim identical(result.wall, @scene.wall()) and result.period == @scene.period
   claim result.cycles.size <= if @path is none { 0 } else { 1 }
 
-  var catalog = Catalog(@scene.wall(), @scene.period)
-  if @path is some(phases) { catalog.propose(phases) }
-  catalog
+  Catalog.of_path(@scene.wall(), @scene.period, @path)
 }
 
 // A path that doesn't close on the slide's own wall isn't there to be followed.

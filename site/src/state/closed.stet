@@ -3,7 +3,6 @@ import worker
 import ../rules/catalog { Catalog, share_a_card }
 import ../rules/choice { Choice }
 import ../rules/cycle { Cycle, is_same_path }
-import ../rules/follow { followed }
 import ../rules/search { search }
 import ./play
 import ./setup
@@ -54,7 +53,7 @@ pub fn toggle(cycle: Cycle) {
   listed = @found else return
   is_bent = listed.period == setup.period and @replacements_at_search == setup.replacements
   if not (is_current(listed) or is_bent) { return }
-  setup.set_choice(Choice.of(setup.bend, followed(cycle.phases, [listed.wall, setup.wall])))
+  setup.set_choice(Choice.carried(setup.bend, cycle.phases, [listed.wall, setup.wall]))
   shoot(0.0)
 }
 

@@ -2,9 +2,10 @@
 import router
 import ../rules/bending { Percent, eased }
 import ../rules/bounce { Shot }
+import ../rules/catalog { Catalog }
 import ../rules/choice { Choice }
 import ../rules/cycle { Period }
-import ../rules/follow { followed, walls_along }
+import ../rules/follow { walls_along }
 import ../rules/pulling { Grasp }
 import ../rules/scene { Scene }
 import ../rules/wall { Wall }
@@ -27,7 +28,7 @@ pub live period = @scene.period
 pub live wall = eased(@design, @bend)
 
 // The chosen path is in a catalog of its own, so that it's retraced whenever the wall moves.
-pub live pinned = @choice.retraced(@bend, @wall, @period)
+pub live pinned = Catalog.of_path(@wall, @period, @choice.phases_at(@bend))
 
 pub fn restore(scene: Scene, choice: Choice) {
   dissolve.stop()
@@ -47,9 +48,9 @@ pub fn choose(wall: Wall) {
 pub fn reshape(wall: Wall, grasp: Grasp) {
   dissolve.stop()
   if @pinned.cycles.first() is some(cycle) {
-    @choice = Choice.of(100, followed(cycle.phases, walls_along(@wall, wall, grasp)))
+    @choice = Choice.carried(100, cycle.phases, walls_along(@wall, wall, grasp))
   } else if @choice.is_made() {
-    @choice = Choice.of(100, none)
+    @choice = Choice.lost(100)
   }
 
   @scene = Scene { ..@scene, design: wall, bend: 100 }
