@@ -1,4 +1,5 @@
-// All that the person has chosen, as one value. It's what Undo restores and what a link holds.
+// The wall, the shot and the number of bounces, which are what a link holds. arrangement.stet adds
+// the chosen path.
 import json { Json }
 import ./bending { Percent, eased }
 import ./bounce { Degrees, Position, Shot }

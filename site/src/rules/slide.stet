@@ -1,5 +1,6 @@
 // A slide, and the setting of the page that it holds.
 import json { Json }
+import ./arrangement { Arrangement }
 import ./catalog { Catalog }
 import ./choice { Choice }
 import ./cycle { longest_period }
@@ -43,7 +44,11 @@ pub fn Setting.retraced(self) -> Catalog {
 }
 
 // A path that doesn't close on the slide's own wall isn't there to be followed.
-pub fn Setting.choice(self) -> Choice {
-  cycle = @retraced().cycles.first() else return Choice.unmade()
-  Choice.of(@scene.bend, cycle.phases)
+pub fn Setting.arrangement(self) -> Arrangement {
+  var arrangement = Arrangement(@scene)
+  if @retraced().cycles.first() is some(cycle) {
+    arrangement.set_choice(Choice.of(@scene.bend, cycle.phases))
+  }
+
+  arrangement
 }

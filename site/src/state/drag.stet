@@ -1,20 +1,22 @@
 // What a pointer is dragging, on the table or on the chart. Points are in the table's own units, or
 // in the chart's.
 import ../rules/aim
-import ../rules/choice { Choice }
+import ../rules/arrangement { Arrangement }
 import ../rules/curve { Handle }
 import ../rules/portrait { shot_at }
 import ../rules/pulling { Grasp, Motion, Outcome }
-import ../rules/scene { Scene }
 import ../rules/vector { Vector }
 import ./history
 import ./setup
+
+// This comes last, so that setup.stet starts before the files whose first values it gives.
+import ./chosen
 
 pub type Grip = ball | arrow | wall(Handle) | chart
 
 // The offset leads from the pointer to the middle of what it holds, so that nothing jumps. Each
 // move bends the wall afresh from how it was at the press, so a handle can be taken back.
-data Hold { grip: Grip, pointer: Int, before: Scene, choice: Choice, offset: Vector }
+data Hold { grip: Grip, pointer: Int, before: Arrangement, offset: Vector }
 
 var hold: Hold? = none
 
@@ -39,7 +41,7 @@ pub fn press_table(pointer: Int, point: Vector, reach: F64) {
 }
 
 fn take_hold(grip: Grip, pointer: Int, offset: Vector = Vector {}) {
-  @hold = Hold { grip, pointer, before: setup.scene, choice: setup.choice, offset }
+  @hold = Hold { grip, pointer, before: setup.arrangement, offset }
 }
 
 // The ball is drawn over the wall's handles, so it wins a close call.
@@ -74,7 +76,7 @@ pub fn move(pointer: Int, point: Vector, motion: Motion = :pull) {
   match held.grip {
     :ball => setup.aim(aim.slid_toward(setup.wall, setup.shot, target))
     :arrow => setup.aim(aim.aimed_at(setup.wall, setup.shot, target))
-    :wall(handle) => move_handle(Grasp { wall: held.before.wall(), handle, motion }, target)
+    :wall(handle) => move_handle(Grasp { wall: held.before.scene.wall(), handle, motion }, target)
     :chart => setup.aim(shot_at(target))
   }
 }
@@ -89,7 +91,7 @@ fn move_handle(grasp: Grasp, target: Vector) {
   // A mere click mustn't reset the Bend slider.
   if target.distance_to(setup.wall.handles[grasp.handle]) < 1e-9 { return }
   pulled = grasp.moved_to(target)
-  setup.reshape(pulled.wall, grasp)
+  setup.reshape(pulled.wall, grasp, chosen.catalog)
   report(pulled.outcome)
 }
 
@@ -113,5 +115,5 @@ pub fn let_go() { @hold = none }
 
 // Ends the drag, and puts everything back as it was.
 pub fn cancel() {
-  if @hold.take() is some(held) { setup.restore(held.before, held.choice) }
+  if @hold.take() is some(held) { setup.restore(held.before) }
 }

@@ -1,26 +1,27 @@
 // Undo and redo. A step ends when the scene comes to rest, so a drag or a held key makes just one.
-// A change to the talk, or showing a slide, is a step by itself.
+// A change to the talk, or showing a slide, is a step by itself. Choosing a path isn't one.
 import extra/undo
-import ../rules/choice { Choice }
-import ../rules/scene { Scene }
+import ../rules/arrangement { Arrangement }
 import ./drag
 import ./setup
 import ./slides { Change }
 
 const rest = 400ms
 
-// The scene as it was at the end of a step, the path that was last chosen on it, and what else that
-// step did.
-data Step { scene: Scene, choice: Choice, change: Change? = none }
+// The scene at the end of a step, with the path that was last chosen on it, and what else that step
+// did.
+data Step { arrangement: Arrangement, change: Change? = none }
 
-var latest = Step { scene: setup.scene, choice: setup.choice }
+var latest = Step { arrangement: setup.arrangement }
 var steps = undo.History<Step>.new(max_steps: 200)
 
 // The slide whose caption the latest step is still taking keys for.
 var typing_in: Int? = none
 
-pub live can_undo = @steps.can_undo() or setup.scene != @latest.scene
-pub live can_redo = @steps.can_redo() and setup.scene == @latest.scene
+live is_mid_step = setup.scene != @latest.arrangement.scene
+
+pub live can_undo = @steps.can_undo() or @is_mid_step
+pub live can_redo = @steps.can_redo() and not @is_mid_step
 
 task watch {
   run while drag.grip is none and not setup.dissolve.running
@@ -32,15 +33,17 @@ task watch {
 
 // Call this before a change that would wipe out a wall, since the wall may not have come to rest.
 pub fn end_step() {
-  if setup.scene != @latest.scene { push(Step { scene: setup.scene, choice: setup.choice }) }
-  keep_choice()
+  if @is_mid_step {
+    push(Step { arrangement: setup.arrangement })
+  } else {
+    @latest.arrangement = setup.arrangement
+  }
 }
 
-// A choice of path belongs to the wall and the period, and isn't a step. So undoing a change to the
-// shot or the talk leaves it alone.
-pub fn keep_choice() {
-  if Scene { ..setup.scene, shot: @latest.scene.shot } == @latest.scene {
-    @latest.choice = setup.choice
+// Gives the page's path to the latest step, unless that has another wall or number of bounces.
+pub fn note_choice() {
+  if @latest.arrangement.has_same_paths_as(setup.arrangement) {
+    @latest.arrangement.set_choice(setup.arrangement.choice)
   }
 }
 
@@ -54,12 +57,7 @@ fn push(step: Step) {
 pub fn record(change: Change) {
   if change.before == change.after { return }
   end_step()
-  shown = change.after.setting
-  push(Step {
-    scene: shown?.scene else setup.scene,
-    choice: shown?.choice() else setup.choice,
-    change,
-  })
+  push(Step { arrangement: change.after.setting?.arrangement() else setup.arrangement, change })
 }
 
 // The keys of one caption make one step, unless something else comes between them.
@@ -80,11 +78,15 @@ pub fn go_back() {
   undone = copy @latest.change
   if @steps.undo(edit @latest) and undone is some(change) {
     slides.retake(change.after, change.before)
+
+    // Undoing a showing has just put back what the slide replaced, but as a setting, which has its
+    // path at only one Bend. The step has that path at every Bend it reached, so it mustn't take
+    // the page's, or a path that had merged or ceased would no longer come back with the Bend
+    // slider.
+    if change.before.setting is not none { return setup.restore(@latest.arrangement) }
   }
 
-  // What a slide replaced comes back whole, and a setting has its path at just one Bend.
-  if undone?.before.setting is none { keep_choice() }
-  setup.restore(@latest.scene, @latest.choice)
+  return_to_latest()
 }
 
 pub fn go_forward() {
@@ -93,8 +95,13 @@ pub fn go_forward() {
     slides.retake(change.before, change.after)
   }
 
-  keep_choice()
-  setup.restore(@latest.scene, @latest.choice)
+  return_to_latest()
+}
+
+// Undoing or redoing a change to just the shot or the talk leaves the page's path alone.
+fn return_to_latest() {
+  note_choice()
+  setup.restore(@latest.arrangement)
 }
 
 fn finish() {

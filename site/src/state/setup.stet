@@ -1,11 +1,12 @@
-// What the person has chosen: the wall, the shot, how soon a path has to close, and which path.
+// The wall, the shot and the number of bounces, and all the ways that they change. The choice of a
+// path is kept here with them, but chosen.stet is the place to read it or make it.
 import router
+import ../rules/arrangement { Arrangement }
 import ../rules/bending { Percent, eased }
 import ../rules/bounce { Shot }
 import ../rules/catalog { Catalog }
 import ../rules/choice { Choice }
 import ../rules/cycle { Period }
-import ../rules/follow { walls_along }
 import ../rules/pulling { Grasp }
 import ../rules/scene { Scene }
 import ../rules/wall { Wall }
@@ -13,69 +14,47 @@ import ./history
 
 const dissolve_step = 120ms
 
-pub var scene = Scene.read(router.query("scene") else "") else Scene.opening()
-
-// Whatever changes the wall or the period also says what becomes of this.
-pub var choice = Choice.unmade()
+pub var arrangement = Arrangement(Scene.read(router.query("scene") else "") else Scene.opening())
 
 // How often the scene has been replaced, as by Undo or a ready-made table. Bending doesn't count.
 pub var replacements = 0
 
+pub live scene = @arrangement.scene
 pub live design = @scene.design
 pub live bend = @scene.bend
 pub live shot = @scene.shot
 pub live period = @scene.period
 pub live wall = eased(@design, @bend)
 
-// The chosen path is in a catalog of its own, so that it's retraced whenever the wall moves.
-pub live pinned = Catalog.of_path(@wall, @period, @choice.phases_at(@bend))
-
-pub fn restore(scene: Scene, choice: Choice) {
+pub fn restore(arrangement: Arrangement) {
   dissolve.stop()
-  (@scene, @choice) = (scene, choice)
+  @arrangement = arrangement
   @replacements += 1
 }
 
-pub fn choose(wall: Wall) {
+pub fn choose_table(wall: Wall) {
   history.end_step()
-
-  // Choosing the table that's already there only changes Bend.
-  if wall == @design { @choice.follow(wall, 100) } else { @choice = Choice.unmade() }
-  restore(Scene { ..@scene, design: wall, bend: 100 }, @choice)
+  dissolve.stop()
+  @arrangement.choose_table(wall)
+  @replacements += 1
 }
 
-// A handle has moved to make this wall.
-pub fn reshape(wall: Wall, grasp: Grasp) {
+pub fn reshape(wall: Wall, grasp: Grasp, before: Catalog) {
   dissolve.stop()
-  if @pinned.cycles.first() is some(cycle) {
-    @choice = Choice.carried(100, cycle.phases, walls_along(@wall, wall, grasp))
-  } else if @choice.is_made() {
-    @choice = Choice.lost(100)
-  }
-
-  @scene = Scene { ..@scene, design: wall, bend: 100 }
+  @arrangement.reshape(wall, grasp, before)
 }
 
 pub fn set_bend(percent: Percent) {
   dissolve.stop()
-  bend_to(percent)
+  @arrangement.set_bend(percent)
 }
 
-fn bend_to(percent: Percent) {
-  @choice.follow(@design, percent)
-  @scene.bend = percent
-}
-
-pub fn aim(shot: Shot) { @scene.shot = shot }
-
-pub fn set_period(period: Period) {
-  if period != @period { @choice = Choice.unmade() }
-  @scene.period = period
-}
+pub fn aim(shot: Shot) { @arrangement.aim(shot) }
+pub fn set_period(period: Period) { @arrangement.set_period(period) }
 
 pub fn set_choice(choice: Choice) {
-  @choice = choice
-  history.keep_choice()
+  @arrangement.set_choice(choice)
+  history.note_choice()
 }
 
 // Relaxes the wall into its ellipse, and then slowly brings its bends back.
@@ -83,10 +62,10 @@ pub action dissolve() {
   restart if running
 
   history.end_step()
-  bend_to(0)
+  @arrangement.set_bend(0)
   await sleep(1s)
-  while @scene.bend < 100 {
-    bend_to(@scene.bend + 1)
+  while @bend < 100 {
+    @arrangement.set_bend(@bend + 1)
     await sleep(dissolve_step)
   }
 }

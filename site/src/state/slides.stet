@@ -4,7 +4,7 @@ import widgets/toasts
 import ../rules/cycle { is_same_path }
 import ../rules/slide { Caption, Layout, Setting, Slide, longest_caption }
 import ../rules/talk { Part, Talk, most_slides }
-import ./closed
+import ./chosen
 import ./history
 import ./stage
 
@@ -27,7 +27,7 @@ live saved_setting = @current?.setting
 live saved_points = @saved_setting?.retraced().cycles.first()?.points else []
 
 // A path that has followed the wall away and back is the same path, though its last digits aren't.
-live has_saved_path = if closed.chosen is some(cycle) {
+live has_saved_path = if chosen.path is some(cycle) {
   is_same_path(cycle.points, @saved_points)
 } else {
   @saved_points.is_empty()

@@ -2,7 +2,7 @@
 import widgets/toasts
 import ../rules/slide { Setting }
 import ./chart
-import ./closed
+import ./chosen
 import ./drag
 import ./play
 import ./setup
@@ -12,7 +12,7 @@ pub var showings = 0
 
 pub live setting = Setting {
   scene: setup.scene,
-  path: closed.chosen?.phases,
+  path: chosen.path?.phases,
   frame: chart.frame,
   has_twin: play.has_twin,
   preview: play.preview,
@@ -22,13 +22,13 @@ pub live setting = Setting {
 pub fn put(setting: Setting) {
   @showings += 1
   drag.let_go()
-  setup.restore(setting.scene, setting.choice())
+  setup.restore(setting.arrangement())
   chart.set_frame(setting.frame)
   play.set_speed(setting.speed)
   play.set_preview(setting.preview)
   play.set_twin(setting.has_twin)
   play.restart()
-  if setting.path is not none and closed.chosen is none {
+  if setting.path is not none and chosen.path is none {
     toasts.show("This slide's saved path couldn't be retraced, so none is chosen.", kind: :warning)
   }
 }

@@ -6,14 +6,14 @@ import ../rules/portrait { chart_point, point_of_shot, test_shots }
 import ../rules/ticks { ticks_in }
 import ../rules/vector { Vector }
 import ../state/chart
-import ../state/closed
+import ../state/chosen
 import ../state/drag
 import ../state/play
 import ../state/setup
-import ./chosen { Marks }
 import ./dots { Portrait, ShotDots }
 import ./picture
 import ./plot
+import ./route { Marks }
 
 pub view Chart() {
   <div class="stage">
@@ -37,7 +37,7 @@ pub view Chart() {
       on.pointerup={drag.release(event.id)}
       on.pointercancel={drag.interrupt(event.id)}
     >
-      if closed.chosen is some(cycle) { <Marks cycle={cycle}/> }
+      if chosen.path is some(cycle) { <Marks cycle={cycle}/> }
       if plot.place(chart.frame, point_of_shot(setup.shot)) is some(start) {
         <circle class="start" cx={start.x} cy={start.y} r="8"/>
       }

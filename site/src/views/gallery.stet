@@ -1,7 +1,8 @@
 // The closed paths, as a row of cards, with an account of the chosen one.
 import ../rules/catalog { Catalog }
-import ../rules/cycle { Cycle, Period, longest_period }
+import ../rules/cycle { Cycle, longest_period }
 import ../rules/stability { Stability, growth_per_lap, laps_per_swing }
+import ../state/chosen
 import ../state/closed
 import ../state/setup
 import ./picture
@@ -21,7 +22,7 @@ pub view Gallery() {
     <div class="body">
       if closed.found is some(catalog) { <Cards key={catalog.period} catalog={catalog}/> }
       <aside>
-        if closed.chosen is some(cycle) { <Account cycle={cycle}/> } else { <Introduction/> }
+        if chosen.path is some(cycle) { <Account cycle={cycle}/> } else { <Introduction/> }
       </aside>
     </div>
   </section>
@@ -76,8 +77,8 @@ view Cards(catalog: Catalog) {
 view Card(cycle: Cycle, outline: Str, box: Str) {
   <button
     class="plain path is-{cycle.stability().name}"
-    aria-pressed={closed.is_chosen(cycle)}
-    on.click={closed.toggle(cycle)}
+    aria-pressed={chosen.matches(cycle)}
+    on.click={chosen.toggle(cycle)}
   >
     <svg viewBox={box} aria-hidden="true">
       <polygon class="cloth" points={outline}/>
@@ -110,9 +111,9 @@ view Account(cycle: Cycle) {
     <div><dt>"Retraced within"</dt><dd>"10"<sup>"{power_above(cycle.worst_miss)}"</sup></dd></div>
   </dl>
   <div class="row">
-    <button class="small" on.click={closed.shoot(0.0)}>"Shoot along it"</button>
-    <button class="small" on.click={closed.shoot(closed.nudge_degrees)}>
-      "Nudge by {closed.nudge_degrees}°"
+    <button class="small" on.click={chosen.shoot(0.0)}>"Shoot along it"</button>
+    <button class="small" on.click={chosen.shoot(chosen.nudge_degrees)}>
+      "Nudge by {chosen.nudge_degrees}°"
     </button>
   </div>
 }

@@ -2,14 +2,14 @@
 import icons { Icon }
 import ../rules/cycle { Cycle }
 import ../rules/slide { Layout }
-import ../state/closed
+import ../state/chosen
 import ../state/presenting
 import ../state/slides
 import ./ball { PlayControls }
 import ./chart { Chart }
-import ./chosen { Loss }
 import ./gallery { trace_in_digits }
 import ./handles { BendControls }
+import ./route { Loss }
 import ./table { Table }
 
 pub view Presentation(layout: Layout) {
@@ -26,7 +26,7 @@ pub view Presentation(layout: Layout) {
     </div>
     <footer>
       <p class="facts">
-        if closed.chosen is some(cycle) { <Facts cycle={cycle}/> }
+        if chosen.path is some(cycle) { <Facts cycle={cycle}/> }
         <Loss/>
       </p>
       <div class="controls"><PlayControls/><BendControls/><Navigation/></div>

@@ -11,7 +11,11 @@ pub view ShapePicker() {
 view ShapeButton(shape: Shape) {
   live wall = shape.wall()
 
-  <button class="ghost small" aria-pressed={setup.design == @wall} on.click={setup.choose(@wall)}>
+  <button
+    class="ghost small"
+    aria-pressed={setup.design == @wall}
+    on.click={setup.choose_table(@wall)}
+  >
     <svg viewBox="40 0 700 520" aria-hidden="true">
       <polygon points={picture.outline(@wall, 48)}/>
     </svg>

@@ -1,16 +1,16 @@
 // The billiard table, in layers: the cloth, the ball's trail, and then all that can be grabbed.
 import ../rules/vector { Vector }
 import ../rules/wall { Wall }
-import ../state/closed
+import ../state/chosen
 import ../state/drag
 import ../state/play
 import ../state/presenting
 import ../state/setup
 import ./ball { Balls, Readouts }
-import ./chosen { Loss, Route }
 import ./cue { Cue }
 import ./handles { Handles }
 import ./picture
+import ./route { Loss, Route }
 import ./trail { Trail }
 
 pub view Table() {
@@ -51,7 +51,7 @@ view Stage() {
     >
       <polygon class="wall" points={@outline}/>
       <Ruler wall={setup.wall}/>
-      if closed.chosen is some(cycle) { <Route cycle={cycle}/> }
+      if chosen.path is some(cycle) { <Route cycle={cycle}/> }
       <Handles/>
       <Cue/>
       <Balls/>

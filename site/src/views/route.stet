@@ -3,7 +3,7 @@ import ../rules/cycle { Cycle }
 import ../rules/portrait { chart_point }
 import ../rules/vector { Vector }
 import ../state/chart
-import ../state/closed
+import ../state/chosen
 import ../state/setup
 import ./picture
 import ./plot
@@ -20,7 +20,7 @@ pub view Route(cycle: Cycle) {
 // It's always there, so that a screen reader hears it being filled.
 pub view Loss() {
   <span class="loss" role="status">
-    if closed.is_lost { <strong>"The path was lost,"</strong> " so none is chosen." }
+    if chosen.is_lost { <strong>"The path was lost,"</strong> " so none is chosen." }
   </span>
 }
 
