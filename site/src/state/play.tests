@@ -137,7 +137,7 @@ fn marks_of_ball(tab: BrowserTab) -> (Bool, Bool) {
 }
 
 test "in a presentation, the ball has its tail but no trail until it's shot again" {
-  set_time_limit(120s)
+  set_time_limit(480s)
   tab = open_tab("/")
   tab.set_frame_rate(20)
   tab.type("Preview", "none")

@@ -143,6 +143,7 @@ fn add_bends(tab: BrowserTab) {
 }
 
 test "Page Down and Page Up go through the slides, and stop Order to chaos" {
+  set_time_limit(120s)
   tab = open_paused()
   add_bends(tab)
   tab.click("Show slide 1")
