@@ -5,7 +5,6 @@ import ../rules/flight { Flight }
 import ../rules/playback { Preview, Speed }
 import ../rules/vector { Vector }
 import ../state/play
-import ../state/setup
 import ./picture
 
 pub view Balls() {
@@ -108,32 +107,4 @@ pub view PathControls() {
     />
     "Twin"
   </label>
-}
-
-// The figures in the table's corners.
-pub view Readouts() {
-  <p class="readout count">
-    <strong>"Bounce {play.count.with_commas()}"</strong>
-    if not play.is_playing and play.flight.latest_angles() is some((arriving, leaving)) {
-      <span class="angles">"in {arriving.to_fixed(1)}°, out {leaving.to_fixed(1)}°"</span>
-    }
-  </p>
-  <p class="readout verdict">
-    if setup.wall.is_ellipse() {
-      <strong class="orderly">"Orderly"</strong>
-      <span>"an ellipse has no chaos"</span>
-    } else if play.sensitivity.is_chaotic() {
-      <strong class="chaotic">"Looks chaotic"</strong>
-      <span>"errors double in {play.sensitivity.bounces_to_double().to_fixed(1)} bounces"</span>
-    } else {
-      <strong class="orderly">"Looks orderly"</strong>
-      <span>"errors grow slowly at most"</span>
-    }
-  </p>
-  if play.has_twin {
-    <p class="readout gap">
-      <strong>"Twin"</strong>
-      <span>"{play.flight.ball().distance_to(play.twin.ball()).to_fixed(4)} away"</span>
-    </p>
-  }
 }

@@ -1,12 +1,8 @@
 import test_tabs { BrowserTab, css, open_blank_tab, open_tab, wait }
 import ../helpers {
-  ball_at, center_of, chosen_path, color_in, corners_of, number_in, open_circle, open_paused,
-  open_with_path, type_shot,
+  ball_at, center_of, color_in, corners_of, number_in, open_circle, open_paused, type_shot,
 }
-import ../rules/bounce { Shot }
 import ../rules/hard_walls { awkward_links }
-import ../rules/shapes { Shape }
-import ../rules/stability { Sensitivity }
 import ../rules/vector { Vector }
 
 with test_tabs
@@ -79,12 +75,6 @@ test "a clockwise bounce shows its acute angles, and the twin is ringed at the s
   tab.click("Next bounce")
   expect tab.texts(css(".angles")) == ["in 45.0°, out 45.0°"]
   expect 583 <= center_of(tab, css("#chart .twin .latest")).0 <= 584
-}
-
-test "an ellipse is never called chaotic, even along its unstable axis" {
-  tab = open_circle("0", "90")
-  tab.click("Ellipse")
-  expect tab.texts(css(".verdict")) == ["Orderly an ellipse has no chaos"]
 }
 
 test "a new wall or shot sends the ball back to its start, even while it's paused" {
@@ -164,19 +154,4 @@ test "a preview of ten draws ten bounces" {
   tab.type("Preview", "10")
   expect color_in(tab, "#shot-dots", 66.0 + 690.0 * 200.0 / 360.0, 439.0).a == 255
   expect color_in(tab, "#shot-dots", 66.0 + 690.0 * 220.0 / 360.0, 439.0).a == 0
-}
-
-test "the verdict gives the doubling time of this very shot" {
-  wall = Shape.egg.wall()
-  path = Shot { position: 0.1, degrees: 70.0 }.start(wall).path(wall, 2000)
-  bounces = Sensitivity.along(path).bounces_to_double().to_fixed(1)
-  tab = open_tab("/?scene=egg~100~0.1~70~3")
-  expect tab.texts(css(".verdict")) == ["Looks chaotic errors double in {bounces} bounces"]
-}
-
-test "a weakly unstable path can look orderly" {
-  tab = open_with_path("plectrum", 4, 14)
-  expect chosen_path(tab) == "Unstable length 8.334, 2.0166"
-  expect tab.has_text(css(".account"), "grows by 13.74% on every lap")
-  expect tab.is_visible("Looks orderly")
 }

@@ -17,27 +17,9 @@ header { display: flex; align-items: baseline; justify-content: space-between; g
 .figure { --fitted: calc(100cqh / (2 / 3 + var(--strip))); width: min(100cqw, var(--fitted)); container-type: inline-size }
 .has-both .figure { width: max(min(50cqw - 6.5px, var(--fitted)), min(100cqw, (100cqh - 12px) / (4 / 3 + var(--strip)))) }
 
-/* A wall can reach the table's corners, so its figures have a strip below it. That's this share of
-   the table's width, whichever of them are showing, so the table never moves. */
+/* This share of the table's width is set aside below it, for the figures. */
 .has-table { --strip: 0.07 }
 .has-both { --strip: 0.1 }
-.figure :global(.table) { display: grid; grid-template-columns: 11fr 16fr 7fr }
-.figure :global(.stage) { grid-column: 1 / -1 }
-.figure :global(.readout strong) { font-size: 1.15em }
-
-.figure :global(.readout) {
-  position: static;
-  display: grid;
-  place-content: start;
-  gap: 0;
-  min-width: 0;
-  height: calc(var(--strip) * 100cqw);
-  padding: 0.5em 0 0;
-  font-size: calc(var(--strip) * 29cqw);
-  white-space: nowrap;
-}
-
-.figure :global(.readout.gap) { justify-content: end }
 
 /* A path can be lost during a drag, so its line keeps its room, or the table would move. */
 footer { display: flex; align-items: center; gap: 4px 24px }
@@ -54,13 +36,4 @@ nav { display: flex; gap: 4px; margin-left: auto }
 
 @media (width < 460px) {
   .facts { align-content: end; min-height: 2lh; white-space: normal }
-}
-
-/* On a smaller table, the figures would be too small to read. */
-@container (width < 560px) {
-  .pictures:not(.has-both) :global(.readout) { display: none }
-}
-
-@container (width < 420px) {
-  .has-both .figure :global(.readout) { display: none }
 }

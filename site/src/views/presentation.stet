@@ -7,9 +7,9 @@ import ../state/presenting
 import ../state/slides
 import ./ball { PlayControls }
 import ./chart { Chart }
+import ./figures { Loss }
 import ./gallery { trace_in_digits }
 import ./handles { BendControls }
-import ./route { Loss }
 import ./table { Table }
 
 pub view Presentation(layout: Layout) {
@@ -21,7 +21,11 @@ pub view Presentation(layout: Layout) {
       <p class="place">"{@number} / {slides.entries.size}"</p>
     </header>
     <div class="pictures" class.has-table={layout != :chart_only} class.has-both={layout == :both}>
-      if layout != :chart_only { <div class="figure"><Table/></div> }
+      if layout != :chart_only {
+        <div class="figure">
+          <Table figures={if layout == :both { :strip_beside_chart } else { :strip }}/>
+        </div>
+      }
       if layout != :table_only { <div class="figure"><Chart/></div> }
     </div>
     <footer>

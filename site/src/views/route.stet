@@ -3,7 +3,6 @@ import ../rules/cycle { Cycle }
 import ../rules/portrait { chart_point }
 import ../rules/vector { Vector }
 import ../state/chart
-import ../state/chosen
 import ../state/setup
 import ./picture
 import ./plot
@@ -15,13 +14,6 @@ pub view Route(cycle: Cycle) {
     <polygon class="halo" points={points}/>
     <polygon class="route" points={points}/>
   </g>
-}
-
-// It's always there, so that a screen reader hears it being filled.
-pub view Loss() {
-  <span class="loss" role="status">
-    if chosen.is_lost { <strong>"The path was lost,"</strong> " so none is chosen." }
-  </span>
 }
 
 // Run backward, a path has the same positions and the opposite angles, so those are marked too.

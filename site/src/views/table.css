@@ -1,7 +1,3 @@
-.table { position: relative }
-.corner { position: absolute; top: 10px; right: 14px; margin: 0; line-height: 1.3; text-align: right; pointer-events: none }
-.corner :global(strong) { display: block }
-
 .cloth { fill: var(--cloth); filter: drop-shadow(0 6px 28px #1fbf9a22) }
 .wall { fill: none; stroke: var(--wall); stroke-width: 3; stroke-linejoin: round }
 
@@ -10,9 +6,3 @@
 
 #table { cursor: crosshair; touch-action: none }
 #table.is-held { cursor: grabbing }
-
-/* A small table has no room in its corners. */
-@container (width < 560px) {
-  .corner { position: static; padding-inline: 14px; text-align: left }
-  .corner :global(strong) { display: inline }
-}

@@ -4,22 +4,17 @@ import ../rules/wall { Wall }
 import ../state/chosen
 import ../state/drag
 import ../state/play
-import ../state/presenting
 import ../state/setup
-import ./ball { Balls, Readouts }
+import ./ball { Balls }
 import ./cue { Cue }
+import ./figures { Placement, WithFigures }
 import ./handles { Handles }
 import ./picture
-import ./route { Loss, Route }
+import ./route { Route }
 import ./trail { Trail }
 
-pub view Table() {
-  <div class="table">
-    <Stage/>
-    <Readouts/>
-    // A presentation says this where the path's figures were, since it may have no table.
-    if presenting.layout is none { <p class="corner"><Loss/></p> }
-  </div>
+pub view Table(figures: Placement = :corners) {
+  <WithFigures placement={figures}><Stage/></WithFigures>
 }
 
 view Stage() {
