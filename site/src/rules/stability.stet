@@ -59,6 +59,17 @@ pub fn beyond_doubt(trace: F64, doubt: F64) -> F64 {
   if (trace - 2.0).abs() > doubt { -2.0 } else { 2.0 }
 }
 
+// A trace as the page shows it, with as many places as it takes to show which side of 2 or -2 it's
+// on.
+pub fn trace_in_digits(trace: F64) -> Text {
+  var places = 4
+  if Stability.of_trace(trace) != :neutral {
+    while trace.abs().to_fixed(places) == 2.0.to_fixed(places) { places += 1 }
+  }
+
+  trace.to_fixed(places)
+}
+
 // How many times larger an error grows on each lap of an unstable path.
 pub fn growth_per_lap(trace: F64) -> F64 { (trace.abs() + (trace * trace - 4.0).sqrt()) / 2.0 }
 

@@ -47,3 +47,17 @@ expect beyond_doubt(47.0, F64.nan()) == 2.0
 expect growth_per_lap(-2.5) == 2.0
 expect laps_per_swing(0.0).is_near(4.0, 1e-12)
 expect laps_per_swing(1.0).is_near(6.0, 1e-12)
+
+test "the trace that's shown bears out its label" (offset: i8, digits: u8, is_negative: Bool) {
+  size = 2.0 + F64(offset) * 0.1.powi(2 + Int(digits) % 10)
+  trace = if is_negative { -size } else { size }
+  shown = trace_in_digits(trace).to_float() else panic("that isn't a number")
+  expect shown.is_near(trace, 0.51e-4)
+  expect match Stability.of_trace(trace) {
+    :stable => shown.abs() < 2.0
+    :unstable => shown.abs() > 2.0
+    :neutral => shown.abs() == 2.0
+  }
+}
+
+expect trace_in_digits(2.00005) == "2.00005"

@@ -27,14 +27,10 @@
 
 .path:hover { border-color: #ffffff50 }
 .path[aria-pressed="true"] { border-color: var(--tone); box-shadow: 0 0 0 1px var(--tone) }
-.path svg { width: 100%; height: 6.2em; margin-bottom: 4px }
+.miniature { width: 100%; height: 6.2em; margin-bottom: 4px }
 .path small { color: var(--muted-foreground) }
 .more { height: auto }
 strong { color: var(--tone); font-weight: 600 }
-
-polygon { vector-effect: non-scaling-stroke; stroke-linejoin: round }
-.cloth { fill: var(--cloth); stroke: #cfe3dc80 }
-.route { fill: none; stroke: var(--tone); stroke-width: 1.5 }
 
 aside { display: grid; grid-column: -2; align-content: center; gap: 10px }
 aside p { margin: 0; color: var(--muted-foreground) }

@@ -1,11 +1,11 @@
 // The closed paths, as a row of cards, with an account of the chosen one.
 import ../rules/catalog { Catalog }
 import ../rules/cycle { Cycle, longest_period }
-import ../rules/stability { Stability, growth_per_lap, laps_per_swing }
+import ../rules/stability { Stability, growth_per_lap, laps_per_swing, trace_in_digits }
 import ../state/chosen
 import ../state/closed
 import ../state/setup
-import ./picture
+import ./miniature { Miniature, Outline }
 
 // A long period can have hundreds of paths, and redrawing them all would slow a drag.
 const cards_at_first = 24
@@ -61,12 +61,11 @@ view Cards(catalog: Catalog) {
   var shows_all = false
   live order = catalog.order()
   live shown = if @shows_all { @order.size } else { min(@order.size, cards_at_first) }
-  live outline = picture.outline(catalog.wall, 64)
-  live box = picture.box_round(catalog.wall)
+  live outline = Outline.of(catalog.wall)
 
   <ul class="cards">
     for place, index in @order[..@shown] key place {
-      <li><Card cycle={catalog.cycles[index]} outline={@outline} box={@box}/></li>
+      <li><Card cycle={catalog.cycles[index]} outline={@outline}/></li>
     }
     if @shown < @order.size {
       <li><button class="more" on.click={@shows_all = true}>"Show all {@order.size}"</button></li>
@@ -74,16 +73,13 @@ view Cards(catalog: Catalog) {
   </ul>
 }
 
-view Card(cycle: Cycle, outline: Str, box: Str) {
+view Card(cycle: Cycle, outline: Outline) {
   <button
     class="plain path is-{cycle.stability().name}"
     aria-pressed={chosen.matches(cycle)}
     on.click={chosen.toggle(cycle)}
   >
-    <svg viewBox={box} aria-hidden="true">
-      <polygon class="cloth" points={outline}/>
-      <polygon class="route" points={picture.trace_through(cycle.points)}/>
-    </svg>
+    <Miniature class="miniature" outline={outline} path={cycle}/>
     <strong>{cycle.stability().label}</strong>
     <small>"length {cycle.length().to_fixed(3)}"</small>
   </button>
@@ -116,16 +112,6 @@ view Account(cycle: Cycle) {
       "Nudge by {chosen.nudge_degrees}°"
     </button>
   </div>
-}
-
-// It has as many places as it takes to show which side of 2 or -2 it's on.
-pub fn trace_in_digits(trace: F64) -> Text {
-  var places = 4
-  if Stability.of_trace(trace) != :neutral {
-    while trace.abs().to_fixed(places) == 2.0.to_fixed(places) { places += 1 }
-  }
-
-  trace.to_fixed(places)
 }
 
 fn fate_of_near_miss(cycle: Cycle) -> Text {

@@ -1,7 +1,7 @@
 import test_tabs { css, open_tab }
 import ../helpers {
-  card, center_of, corners_of, listed_paths, number_in, open_table, pressed_cards, rotation_of,
-  route, shot_of, trace_of, wait_for_search,
+  card, center_of, corners_of, listed_paths, open_table, pressed_cards, rotation_of, route, shot_of,
+  trace_of, wait_for_search,
 }
 import ../rules/search { found }
 import ../rules/shapes { Shape }
@@ -178,17 +178,3 @@ test "a trace that's barely under 2 is shown as under 2" {
   tab.click(card(1))
   expect tab.has_text(css(".account"), "Stable.") and trace_of(tab) == "1.9999999"
 }
-
-test "the trace that's shown bears out its label" (offset: i8, digits: u8, is_negative: Bool) {
-  size = 2.0 + F64(offset) * 0.1.powi(2 + Int(digits) % 10)
-  trace = if is_negative { -size } else { size }
-  shown = number_in(trace_in_digits(trace))
-  expect shown.is_near(trace, 0.51e-4)
-  expect match Stability.of_trace(trace) {
-    :stable => shown.abs() < 2.0
-    :unstable => shown.abs() > 2.0
-    :neutral => shown.abs() == 2.0
-  }
-}
-
-expect trace_in_digits(2.00005) == "2.00005"

@@ -35,17 +35,3 @@ pub fn trace_through(points: [Vector]) -> Text {
 pub fn outline(wall: Wall, corners: Size) -> Text {
   trace_through(wall.curve.sample(corners).map(spot => spot.point))
 }
-
-// The smallest `viewBox` that shows all of a wall, with a little room round it.
-pub fn box_round(wall: Wall) -> Text {
-  corners = wall.curve.sample(32).map(spot => place(spot.point))
-  var low = corners[0], high = corners[0]
-  for corner in corners {
-    low = Vector { x: min(low.x, corner.x), y: min(low.y, corner.y) }
-    high = Vector { x: max(high.x, corner.x), y: max(high.y, corner.y) }
-  }
-
-  [low.x - 24.0, low.y - 24.0, high.x - low.x + 48.0, high.y - low.y + 48.0]
-    .map(number => number.to_fixed(0))
-    .join(" ")
-}

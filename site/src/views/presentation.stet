@@ -2,13 +2,13 @@
 import icons { Icon }
 import ../rules/cycle { Cycle }
 import ../rules/slide { Layout }
+import ../rules/stability { trace_in_digits }
 import ../state/chosen
 import ../state/presenting
 import ../state/slides
 import ./ball { PlayControls }
 import ./chart { Chart }
 import ./figures { Loss }
-import ./gallery { trace_in_digits }
 import ./handles { BendControls }
 import ./table { Table }
 

@@ -3,13 +3,9 @@
 .slide.is-current { border-color: var(--cue); box-shadow: 0 0 0 1px var(--cue) }
 
 .show { position: relative; padding: 0 }
-.show svg { display: block; width: 100%; height: 5.2em }
+.miniature { display: block; width: 100%; height: 5.2em }
 .number { position: absolute; top: 0; left: 4px }
 .badge { position: absolute; right: 0; bottom: 0 }
-
-polygon { vector-effect: non-scaling-stroke; stroke-linejoin: round }
-.cloth { fill: var(--cloth); stroke: #cfe3dc80 }
-.route { fill: none; stroke: var(--tone); stroke-width: 1.5 }
 
 input { min-height: 0; height: 1.9rem; padding-block: 0 }
 .tools { display: flex; align-items: center }

@@ -4,7 +4,7 @@ import ../rules/slide { Layout, Setting }
 import ../rules/talk { Entry }
 import ../state/history
 import ../state/slides
-import ./picture
+import ./miniature { Miniature, Outline }
 
 pub view SlideCard(entry: Entry, number: Int) {
   live is_current = slides.current_index == number - 1
@@ -79,13 +79,5 @@ view Tools(id: Int, layout: Layout, number: Int) {
 view Thumbnail(setting: Setting) {
   live catalog = setting.retraced()
 
-  <svg viewBox={picture.box_round(@catalog.wall)} aria-hidden="true">
-    <polygon class="cloth" points={picture.outline(@catalog.wall, 64)}/>
-    if @catalog.cycles.first() is some(cycle) {
-      <polygon
-        class="route is-{cycle.stability().name}"
-        points={picture.trace_through(cycle.points)}
-      />
-    }
-  </svg>
+  <Miniature class="miniature" outline={Outline.of(@catalog.wall)} path={@catalog.cycles.first()}/>
 }
