@@ -35,17 +35,17 @@ fn short_axis(wall: Wall) -> (F64, F64) {
 }
 
 // A family's paths go round the two foci, or else back and forth between them.
-type Course = round | between
-data Family { course: Course, stride: F64 }
+type Passage = round | between
+data Family { passage: Passage, stride: F64 }
 
 // The families that close after this many bounces, and no sooner.
 fn families(bounces: Size, roundness: F64) -> List<Family> {
   var found = List<Family>()
   for swings in 1..(bounces + 1) / 2 {
     stride = tau * F64(swings) / F64(bounces)
-    if swings.gcd(bounces) == 1 { found.push(Family { course: :round, stride }) }
+    if swings.gcd(bounces) == 1 { found.push(Family { passage: :round, stride }) }
     if bounces % 2 == 0 and swings.gcd(bounces / 2) == 1 and roundness < (stride / 2.0).sin() {
-      found.push(Family { course: :between, stride })
+      found.push(Family { passage: :between, stride })
     }
   }
 
@@ -60,7 +60,7 @@ fn Family.fitted(self, roundness: F64) -> Jacobi {
   for _ in 0..60 {
     jacobi = Jacobi { complement: (low * high).sqrt() }
     amplitude = jacobi.amplitude((pi - @stride) / 2.0)
-    reached = match @course {
+    reached = match @passage {
       :round => jacobi.delta(amplitude)
       :between => amplitude.cos()
     }
@@ -74,7 +74,7 @@ fn Family.fitted(self, roundness: F64) -> Jacobi {
 // Where one of a member's bounces is, counted from the end of the short axis.
 fn Family.phase(self, jacobi: Jacobi, start: F64, step: Int) -> F64 {
   amplitude = jacobi.amplitude(start + @stride * F64(step))
-  if @course == :round { return amplitude }
+  if @passage == :round { return amplitude }
   lean = jacobi.lean(amplitude)
   if step % 2 == 0 { lean } else { pi - lean }
 }

@@ -1,7 +1,7 @@
 import random
 import ./bending { eased }
 import ./catalog { Catalog }
-import ./cycle { Cycle, is_repeat, is_same_path }
+import ./cycle { Cycle, is_same_path }
 import ./hard_walls { Tug, mangled }
 import ./matrix { Matrix }
 import ./pulling { pull, stretch }

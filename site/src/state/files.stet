@@ -1,5 +1,4 @@
 // Saving the talk as a file, and opening one.
-import browser
 import widgets/toasts
 import ../rules/talk_file { Refusal, slides_in, text_of }
 import ./slides

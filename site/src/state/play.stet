@@ -112,3 +112,8 @@ pub fn set_twin(has_twin: Bool) {
   @has_twin = has_twin
   restart()
 }
+
+pub fn restart_with(speed: Speed, preview: Preview, has_twin: Bool) {
+  (@speed, @preview, @has_twin) = (speed, preview, has_twin)
+  restart()
+}

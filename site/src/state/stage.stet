@@ -24,10 +24,7 @@ pub fn put(setting: Setting) {
   drag.let_go()
   setup.restore(setting.arrangement())
   chart.set_frame(setting.frame)
-  play.set_speed(setting.speed)
-  play.set_preview(setting.preview)
-  play.set_twin(setting.has_twin)
-  play.restart()
+  play.restart_with(setting.speed, setting.preview, setting.has_twin)
   if setting.path is not none and chosen.path is none {
     toasts.show("This slide's saved path couldn't be retraced, so none is chosen.", kind: :warning)
   }

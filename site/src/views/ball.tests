@@ -3,7 +3,6 @@ import ../helpers {
   ball_at, center_of, color_in, corners_of, number_in, open_circle, open_paused, type_shot,
 }
 import ../rules/hard_walls { awkward_links }
-import ../rules/vector { Vector }
 
 with test_tabs
 

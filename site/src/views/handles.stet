@@ -1,6 +1,5 @@
 // The wall's handles, and the controls that bend the whole of it.
 import icons { Icon }
-import ../rules/bending { Percent }
 import ../rules/curve { Handle, handle_count }
 import ../rules/vector { Vector }
 import ../state/drag
