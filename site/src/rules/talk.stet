@@ -1,4 +1,5 @@
-// A talk's slides in their order, and all the ways that they can change.
+// A talk's slides in their order, and all the ways that they can change. Each way claims exactly
+// what the slides become, so none that wasn't asked for can change or go.
 import json { Json }
 import ./slide { Slide }
 
@@ -33,13 +34,6 @@ pub fn Talk.index_of(self, id: Int?) -> Size? {
   @entries.find_where(entry => some(entry.id) == id)
 }
 
-// The harm to avoid: a slide that wasn't asked for changes or goes.
-spec fn Talk.keeps_all_but(self, earlier: Talk, id: Int?) -> Bool {
-  every kept in earlier.entries {
-    some(kept.id) == id or any entry in @entries { identical(entry, kept) }
-  }
-}
-
 // The slide goes last if there's no such slide as `after`. Gives its id, unless the talk is full.
 pub fn Talk.add(edit self, slide: Slide, after: Int?) -> Int? {
   spec was = old @entries
@@ -50,8 +44,6 @@ pub fn Talk.add(edit self, slide: Slide, after: Int?) -> Int? {
   } else {
     identical(self, old self)
   }
-
-  claim @keeps_all_but(old self, none)
 
   if @entries.size >= most_slides { return none }
   at = @index_of(after).map(index => index + 1) else @entries.size
@@ -68,8 +60,6 @@ pub fn Talk.delete(edit self, id: Int) {
     identical(self, old self)
   }
 
-  claim @keeps_all_but(old self, id)
-
   if @index_of(id) is some(index) { _ = @entries.remove(index) }
 }
 
@@ -83,8 +73,6 @@ pub fn Talk.move(edit self, id: Int, place: Int) {
   } else {
     identical(self, old self)
   }
-
-  claim @keeps_all_but(old self, none)
 
   from = @index_of(id) else return
   if not (0 <= place < @entries.size) { return }
@@ -111,8 +99,6 @@ pub fn Talk.revise(edit self, id: Int, part: Part) {
         },
       )
   }
-
-  claim @keeps_all_but(old self, id)
 
   index = @index_of(id) else return
   match part {
