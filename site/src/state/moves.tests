@@ -1,6 +1,6 @@
 // Things that a person may do in any order, for the tests of Undo and of the address.
 import test_tabs { BrowserTab, css, wait }
-import ../helpers { drag, drag_handle, press_on_handle }
+import ../helpers { drag_handle, press_on_handle }
 
 pub type Move =
   | tap
