@@ -1,10 +1,29 @@
 import test_tabs { css, open_tab, role, wait }
-import ./helpers { add_slides, choose_path, circle_link, drag }
+import ./helpers {
+  add_slides, choose_path, chosen_path, circle_link, drag, open_paused, rotation_of, route,
+  trace_of,
+}
 
 test "the page has its title" with test_tabs {
   tab = open_tab("/")
   expect tab.texts(css("h1")) == ["Billiards in Any Oval"]
   expect tab.title() == "Billiards in Any Oval"
+}
+
+test "README.md's first experiment runs as it's shown" with test_tabs {
+  set_time_limit(240s)
+  tab = open_paused()
+  tab.click("Egg")
+  choose_path(tab, 1)
+  corners = route(tab)
+  expect chosen_path(tab) == "Stable length 6.855, 1.5789" and rotation_of(tab) == "1/4"
+  tab.type("Bend", "50")
+  expect chosen_path(tab) == "Stable length 6.840, 1.9371"
+  tab.type("Bend", "0")
+  expect chosen_path(tab).starts_with("Neutral") and trace_of(tab) == "2.0000"
+  tab.click("Order to chaos")
+  wait(14s)
+  expect chosen_path(tab) == "Stable length 6.855, 1.5789" and route(tab) == corners
 }
 
 test "the keys play the ball, but not from inside a field" with test_tabs {
