@@ -79,10 +79,9 @@ pub fn go_back() {
   if @steps.undo(edit @latest) and undone is some(change) {
     slides.retake(change.after, change.before)
 
-    // Undoing a showing has just put back what the slide replaced, but as a setting, which has its
-    // path at only one Bend. The step has that path at every Bend it reached, so it mustn't take
-    // the page's, or a path that had merged or ceased would no longer come back with the Bend
-    // slider.
+    // Undoing a showing puts the page back from a setting, which has its path at only one Bend.
+    // The step has it at every Bend that it reached, so here the step's path wins over the page's.
+    // Otherwise a path that had merged or ceased on the way couldn't come back as itself.
     if change.before.setting is not none { return setup.restore(@latest.arrangement) }
   }
 
