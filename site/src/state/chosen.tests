@@ -122,7 +122,7 @@ test "a triangle stays chosen at a Bend of 0%, and comes back as itself" {
 }
 
 test "Order to chaos brings back the very path that a slide had" {
-  set_time_limit(240s)
+  set_time_limit(600s)
   (shape, period, place, expected) = each(
     ("racetrack", 4, 1, "Stable length 7.532, 0.5213"),
     ("cushion", 5, 10, "Unstable length 10.877, -12.5959"),

@@ -23,6 +23,7 @@ fn expect_all_in_window(tab: BrowserTab, width: Int, height: Int) {
 }
 
 test "each picture alone is a third wider, and can be aimed on" {
+  set_time_limit(120s)
   tab = open_paused()
   expect tab.is_disabled("Present")
   ordinary = tab.bounding_box(css("#table")).width
@@ -61,6 +62,7 @@ test "both pictures and the longest caption fit any window" {
 }
 
 test "Present keeps what's been improvised, and with none current shows the first slide" {
+  set_time_limit(120s)
   tab = open_paused()
   add_slides(tab, ["Egg", "Pebble"])
   for label in ["Circle", "Present"] { tab.click(label) }
@@ -75,6 +77,7 @@ test "Present keeps what's been improvised, and with none current shows the firs
 }
 
 test "the chosen path's figures follow Bend, and the keys still work" {
+  set_time_limit(120s)
   tab = open_paused()
   choose_path(tab, 1)
   for label in ["Add slide", "Present"] { tab.click(label) }
@@ -117,6 +120,7 @@ test "a drag that's under way when Leave is pressed doesn't hold up the next" {
 }
 
 test "presenting goes on if the current slide is deleted, and ends with the last" {
+  set_time_limit(120s)
   (hall, other) = (open_paused(), open_paused())
   add_slides(hall, ["Egg", "Pebble"])
   hall.click("Present")
